@@ -1,0 +1,58 @@
+// A crumb of bread, moving under gravity, drag and the force of the sound.
+must not panic
+
+import vectors { Vec3, vec3 }
+import ./device
+import ./field { Field }
+import ./sound { Point, Waves }
+
+// A mesh guards each board, this far from the center of the stage. The lower one is the floor.
+pub const mesh_height = 110.0  // mm
+
+const radius = 0.0005         // m
+const density = 250.0         // kg/m³
+const gravity = 9.81          // m/s²
+const air_viscosity = 1.8e-5  // Pa s
+
+// Drag is Stokes's law, plus a part that grows with the square of the speed. These are per unit of
+// mass, in 1/s and 1/m.
+const linear_drag = 9.0 * air_viscosity / (2.0 * density * radius * radius)
+const square_drag = 3.0 * 0.44 * sound.air_density / (8.0 * density * radius)
+
+// In the stiffest trap a crumb bobs about 170 times a second, so this is over 20 steps to a bob.
+const steps_per_frame = 4
+const step_seconds = 1.0 / F64(device.frames_per_second * steps_per_frame)
+
+pub type Crumb {
+  pub readonly position: Point,
+  velocity: Vec3<F64>,  // m/s
+}
+
+pub fn Crumb.at_rest(position: Point) -> Crumb { Crumb { position, velocity: Vec3.zero() } }
+
+pub fn Crumb.is_on_floor(self) -> Bool { @position.z <= -mesh_height }
+
+// Moves the crumb through one frame. `waves` is only scratch space.
+pub fn Crumb.fly(edit self, field: Field, edit waves: Waves) {
+  // A crumb that has landed stays where it is.
+  claim if (old self).is_on_floor() { identical(self, old self) }
+
+  for _ in 0..steps_per_frame {
+    if @is_on_floor() { return }
+    @step(field.sample(@position, edit waves).force)
+  }
+}
+
+// Takes a step of semi-implicit Euler, which adds no energy of its own to a crumb that's bobbing.
+fn Crumb.step(edit self, force: Vec3<F64>) {
+  acceleration = force / density - vec3(0.0, 0.0, gravity)
+  drag = linear_drag + square_drag * @velocity.length()
+  @velocity = (@velocity + acceleration * step_seconds) / (1.0 + drag * step_seconds)
+  @position += @velocity * (1000.0 * step_seconds)
+
+  // A crumb doesn't bounce off either mesh.
+  if @position.z.abs() > mesh_height {
+    @position.z = mesh_height.copysign(@position.z)
+    @velocity.z = 0.0
+  }
+}
