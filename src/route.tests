@@ -1,0 +1,70 @@
+import vectors { vec3 }
+
+fn is_at(mark: Point, x: F64, y: F64, z: F64) -> Bool { (mark - vec3(x, y, z)).length() < 1e-9 }
+
+fn circle(x: F64, y: F64, degrees: F64, rise: F64 = 0.0) -> Move {
+  :circle(Turn { axis: vec2(x, y), radians: degrees.to_radians(), rise })
+}
+
+test "moves follow each other, and the dancer then waits at the end" {
+  var route = Route(vec3(0.0, 0.0, 0.0))
+  route.add(:hold, 10)
+  route.add(:dash(vec3(20.0, 0.0, 0.0)), 20)
+  route.add(:glide(vec3(20.0, 0.0, 10.0)), 100)
+  route.add(circle(0.0, 0.0, 180.0, rise: -4.0), 50)
+
+  expect route.frames == 180
+  expect is_at(route.mark(each(0, 9, 10)), 0.0, 0.0, 0.0)
+  expect is_at(route.mark(11), 1.0, 0.0, 0.0)
+  expect is_at(route.mark(30), 20.0, 0.0, 0.0)
+  expect is_at(route.mark(40), 20.0, 0.0, 0.0856)
+  expect is_at(route.mark(80), 20.0, 0.0, 5.0)
+  expect is_at(route.mark(155), 0.0, 20.0, 8.0)
+  expect is_at(route.mark(each(180, 5000)), -20.0, 0.0, 6.0)
+}
+
+test "a route can't begin or end off the stage" {
+  outside = each(vec3(80.1, 0.0, 0.0), vec3(0.0, -80.1, 0.0), vec3(0.0, 0.0, 100.1))
+  expect Route(outside) fails :off_stage
+
+  var route = Route(vec3(80.0, -80.0, 100.0))
+  expect route.add(each(Move.glide(outside), Move.dash(outside)), 10) fails :off_stage
+}
+
+test "a circle is judged by the arc that it covers" {
+  var route = Route(vec3(60.0, -30.0, 0.0))
+  expect route.add(circle(60.0, 0.0, 180.0), 10) fails :off_stage
+  expect route.add(circle(60.0, 0.0, -360.0), 10) fails :off_stage
+  expect route.add(circle(60.0, 0.0, -180.0, rise: 101.0), 10) fails :off_stage
+  expect route.add(circle(60.0, 0.0, each(1e300, F64.nan())), 10) fails :off_stage
+  expect route.add(circle(60.0, 0.0, -180.0), 10) succeeds
+}
+
+test "a circle may touch the edge" {
+  var route = Route(vec3(80.0, 0.0, 0.0))
+  expect route.add(circle(0.0, 0.0, 720.0), 10) succeeds
+}
+
+type Coordinate = Int where -80 <= it <= 80
+type Degrees = Int where -800 <= it <= 800
+
+test "a circle is refused just when some point on it is off the stage" (
+  start: (Coordinate, Coordinate),
+  axis: (Coordinate, Coordinate),
+  degrees: Degrees,
+) {
+  from = vec3(F64(start.0), F64(start.1), 0.0)
+  move = circle(F64(axis.0), F64(axis.1), F64(degrees))
+  var farthest = 0.0
+  for step in 0..=2000 {
+    farthest = max(farthest, move.mark(from, F64(step) / 2000.0).max_abs_component())
+  }
+
+  if move.stays_on_stage(from) { expect farthest <= 80.00001 } else { expect farthest > 79.99 }
+}
+
+test "a route whose frames can't be counted is refused" {
+  var route = Route(vec3(0.0, 0.0, 0.0))
+  route.add(:hold, 1 << 56)
+  expect route.add(:hold, 1) fails :too_long
+}
