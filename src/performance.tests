@@ -1,0 +1,46 @@
+import ./solver { Solver }
+
+fn fates_of(choreography: Str) -> List<Fate> {
+  var performance = Performance(dance.parse(choreography))
+  var solver = Solver(performance.performers.size)
+  while not performance.is_over() { performance.play(solver.solve(performance.next_marks())) }
+
+  fates = performance.performers.map(performer => performer.fate)
+  expect performance.is_flawless() == fates.all(fate => fate == :held)
+  fates
+}
+
+test "a gentle move keeps its crumb, and the same move as a lurch drops it" {
+  expect fates_of("dancer A at 0 0 0\nglide to 20 0 0 in 200ms\nhold 100ms") == [:held]
+
+  // The trap moves 5 mm in each frame, and a crumb needs at least 150 ms to fall 110 mm.
+  expect fates_of("dancer A at 0 0 0\nhold 10ms\ndash to 60 0 0 in 12ms\nhold 300ms")
+    is [:fell(11, 160..=220)]
+}
+
+test "one dancer's lurch doesn't drop the other" {
+  fates = fates_of("""
+    dancer A at 0 30 0
+    dancer B at -30 -20 0
+      dash to 30 -20 0 in 1ms
+      hold 300ms
+    """)
+
+  expect fates is [:held, :fell(1, _)]
+}
+
+test "a crumb that's left hanging in the next node has strayed, and hasn't fallen" {
+  expect fates_of("dancer A at 0 0 0\nhold 5ms\ndash to 0 0 5 in 1ms\nhold 300ms") == [:strayed(6)]
+}
+
+test "a crumb that's still dropping when the dance ends has strayed" {
+  expect fates_of("dancer A at 0 0 0\ndash to 60 0 0 in 1ms\nhold 20ms") == [:strayed(1)]
+}
+
+test "crumbs follow the phases that are played, and not the choreography" {
+  var performance = Performance(dance.parse("dancer A at 40 0 0\nhold 250ms"))
+  var solver = Solver(1)
+  elsewhere = solver.solve([Point { x: -40.0, y: 30.0, z: 0.0 }])
+  while not performance.is_over() { performance.play(elsewhere) }
+  expect performance.performers[0].fate is :fell(_, _)
+}
