@@ -4,36 +4,111 @@ import io
 import system
 import ./dance
 import ./performance { Performance }
+import ./recording { Damage, Reader, Writer }
 import ./report
 import ./solver { Solver }
 
 // Flies crumbs in a simulated ultrasound array, and reports any that fall.
 type Command =
-  | perform(dance: cli.File)  // work out the phases for a dance, and fly it
+  | perform(dance: cli.File, PerformOptions)  // work out the phases for a dance, and fly it
+  | replay(recording: cli.File)               // fly the phases that were saved by perform --save
+
+data PerformOptions {
+  save: cli.File?,  // save the phases, to replay them later
+}
 
 Command is cli.Cli
+PerformOptions is cli.Cli { save as "--save FILE" }
 
 // The reasons that a run can end without a report. Each holds the message for the user.
 type Failure = bad_input(Text) | lost_output(Text)
 
-fn perform(file: cli.File) -> Performance {
-  source = io.read(file.path()) catch e { fail Failure.bad_input("{e.unquoted()}") }
+fn perform(file: cli.File, options: PerformOptions) -> Performance {
+  refuse_overlap(file, options.save)
+  source = io.read(file.path()) catch e { fail Failure.bad_input(e.unquoted()) }
   choreography = dance.parse(source) catch mistake {
     fail Failure.bad_input("{file.text()}: {mistake.message()}")
   }
 
-  var performance = Performance(choreography), solver = Solver(performance.performers.size)
-  while not performance.is_over() { performance.play(solver.solve(performance.next_marks())) }
+  var performance = Performance(choreography)
+  with_output(options.save, save => play_live(edit performance, save))
   performance
+}
+
+fn play_live(edit performance: Performance, save: fn([u8]) fails io.Error) {
+  // What's played is what's saved: the same phases, once each.
+  claim before Performance.play(_, played) {
+    last Writer.add_frame(_, saved, _) returned _ and saved == played
+  }
+
+  claim if succeeds { Performance.play.calls.size == Writer.add_frame.calls.size }
+
+  var solver = Solver(performance.performers.size)
+  var writer = Writer.begin(performance.dance, save)
+  while not performance.is_over() {
+    phases = solver.solve(performance.next_marks())
+    writer.add_frame(phases, save)
+    performance.play(phases)
+  }
+
+  writer.finish(save)
+}
+
+fn replay(file: cli.File) -> Performance {
+  play_saved(io.reader(file.path())) catch e {
+    fail Failure.bad_input(match e {
+      Damage(damage) => "{file.text()}: {damage.message}"
+      io.Error(error) => error.unquoted()
+    })
+  }
+}
+
+fn play_saved(take input: io.Reader) -> Performance {
+  // A replay plays the phases that it reads, and only succeeds if the checksum was right.
+  claim before Performance.play(_, played) {
+    last Reader.next_frame returned read and read == played
+  }
+
+  claim if succeeds { Reader.finish returned _ }
+
+  var (reader, choreography) = Reader.begin(input)
+  var performance = Performance(choreography)
+  while not performance.is_over() { performance.play(reader.next_frame()) }
+  reader.finish()
+  performance
+}
+
+// Saves what `fill` adds, all or nothing. If there's no file, it's thrown away.
+fn with_output<E>(file: cli.File?, fill: fn(fn([u8]) fails io.Error) fails E | io.Error) {
+  (if file is some(named) {
+    io.save_or_print(named.path(), fill)
+  } else {
+    fill(_ => {})
+  }) catch io.Error(e) {
+    fail Failure.lost_output(e.unquoted())
+  }
+}
+
+// Keeps an output from replacing another of the command's files.
+fn refuse_overlap(other: cli.File, output: cli.File?) {
+  some(written) = output else return
+  overlaps = io.is_within(written.path(), other.path()) catch e {
+    fail Failure.bad_input(e.unquoted())
+  }
+
+  if overlaps {
+    fail Failure.bad_input("{written.text()} would overwrite {other.text()}")
+  }
 }
 
 fn run(command: Command) -> Performance {
   performance = match command {
-    :perform(file) => perform(file)
+    :perform(file, options) => perform(file, options)
+    :replay(file) => replay(file)
   }
 
   io.with_stdout(add => add(report.summary(performance))) catch e {
-    fail Failure.lost_output("{e.unquoted()}")
+    fail Failure.lost_output(e.unquoted())
   }
 
   performance

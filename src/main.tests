@@ -1,5 +1,8 @@
 // These tests run the real main on a simulated machine.
-import server/scenarios { CommandResult, run_command }
+import crc
+import server/scenarios {
+  CommandResult, check_all_or_nothing, read_file, read_file_bytes, run_command, write_file,
+}
 
 const calm = "dancer Odette at 0 0 0\nhold 3ms\n"
 
@@ -52,5 +55,64 @@ test "a dance that can't be read exits with 2" with scenarios {
 
     expect run_command("").exit_code == 2
     expect run_command("--help").stdout.contains("perform")
+  })
+}
+
+fn bytes_of(name: Str) -> List<u8> { read_file_bytes(name) else panic("{name} is missing") }
+
+test "a replay gives the same report, without the dance's file" with scenarios {
+  with_tool(() => {
+    live = run_command("perform mishaps --save show")
+    write_file("mishaps", "")
+    expect live.exit_code == 1
+    expect run_command("replay show") == live
+  })
+}
+
+test "a replay flies the saved phases, and doesn't solve the dance again" with scenarios {
+  with_tool(() => {
+    write_file("here", "dancer A at -40 0 0\nhold 200ms")
+    expect run_command("perform here --save show").exit_code == 0
+
+    // The crumb now starts 80 mm from the trap that was saved.
+    saved = bytes_of("show")
+    body = saved[..saved.size - 4].replace("at -40", "at +40")
+    write_file("show", concat([body, crc.crc32(0, body).le_bytes()]))
+    expect run_command("replay show").stdout.starts_with("A  fell")
+  })
+}
+
+test "a damaged recording gets no report" with scenarios {
+  with_tool(() => {
+    expect run_command("perform calm --save show").exit_code == 0
+    var saved = bytes_of("show")
+    saved[100] ^= 1
+    write_file("show", saved)
+    expect run_command("replay show") == CommandResult {
+      exit_code: 2,
+      stderr: "crumbs: show: the recording is damaged, since its checksum is wrong\n",
+    }
+
+    expect run_command("replay calm")
+      == CommandResult { exit_code: 2, stderr: "crumbs: calm: this isn't a recording\n" }
+    expect run_command("replay x")
+      == CommandResult { exit_code: 2, stderr: "crumbs: x: no such file or folder\n" }
+  })
+}
+
+test "saving never overwrites the dance, and says if it fails" with scenarios {
+  with_tool(() => {
+    expect run_command("perform calm --save ./calm")
+      == CommandResult { exit_code: 2, stderr: "crumbs: ./calm would overwrite calm\n" }
+    expect read_file("calm") == calm
+    expect run_command("perform calm --save nowhere/show")
+      == CommandResult { exit_code: 3, stderr: "crumbs: nowhere/show: no such file or folder\n" }
+  })
+}
+
+test "whatever fails, a recording is the old one or the new one" with scenarios {
+  with_tool(() => {
+    write_file("show", "an earlier recording")
+    check_all_or_nothing("perform calm --save show")
   })
 }
