@@ -10,32 +10,48 @@ import ./solver { Solver }
 
 // Flies crumbs in a simulated ultrasound array, and reports any that fall.
 type Command =
-  | perform(dance: cli.File, PerformOptions)  // work out the phases for a dance, and fly it
-  | replay(recording: cli.File)               // fly the phases that were saved by perform --save
+  | perform(dance: cli.File, PerformOptions)    // work out the phases for a dance, and fly it
+  | replay(recording: cli.File, ReplayOptions)  // fly the phases that were saved by perform --save
 
 data PerformOptions {
-  save: cli.File?,  // save the phases, to replay them later
+  save: cli.File?,   // save the phases, to replay them later
+  trace: cli.File?,  // write where each crumb is after each frame, as CSV
+}
+
+data ReplayOptions {
+  trace: cli.File?,  // write where each crumb is after each frame, as CSV
 }
 
 Command is cli.Cli
-PerformOptions is cli.Cli { save as "--save FILE" }
+PerformOptions is cli.Cli { save as "--save FILE", trace as "--trace FILE" }
+ReplayOptions is cli.Cli { trace as "--trace FILE" }
 
 // The reasons that a run can end without a report. Each holds the message for the user.
 type Failure = bad_input(Text) | lost_output(Text)
 
 fn perform(file: cli.File, options: PerformOptions) -> Performance {
   refuse_overlap(file, options.save)
+  refuse_overlap(file, options.trace)
+  if options.save is some(saved) { refuse_overlap(saved, options.trace) }
+
   source = io.read(file.path()) catch e { fail Failure.bad_input(e.unquoted()) }
   choreography = dance.parse(source) catch mistake {
     fail Failure.bad_input("{file.text()}: {mistake.message()}")
   }
 
   var performance = Performance(choreography)
-  with_output(options.save, save => play_live(edit performance, save))
+  with_trace(options.trace, watch => {
+    with_output(options.save, save => play_live(edit performance, save, watch))
+  })
+
   performance
 }
 
-fn play_live(edit performance: Performance, save: fn([u8]) fails io.Error) {
+fn play_live(
+  edit performance: Performance,
+  save: fn([u8]) fails io.Error,
+  watch: fn(Performance) fails Failure,
+) {
   // What's played is what's saved: the same phases, once each.
   claim before Performance.play(_, played) {
     last Writer.add_frame(_, saved, _) returned _ and saved == played
@@ -49,42 +65,69 @@ fn play_live(edit performance: Performance, save: fn([u8]) fails io.Error) {
     phases = solver.solve(performance.next_marks())
     writer.add_frame(phases, save)
     performance.play(phases)
+    watch(performance)
   }
 
   writer.finish(save)
 }
 
-fn replay(file: cli.File) -> Performance {
-  play_saved(io.reader(file.path())) catch e {
-    fail Failure.bad_input(match e {
-      Damage(damage) => "{file.text()}: {damage.message}"
-      io.Error(error) => error.unquoted()
-    })
-  }
+fn replay(file: cli.File, options: ReplayOptions) -> Performance {
+  refuse_overlap(file, options.trace)
+
+  var finished: Performance? = none
+  with_trace(options.trace, watch => {
+    finished = play_saved(io.reader(file.path()), watch) catch e {
+      fail match e {
+        Damage(damage) => Failure.bad_input("{file.text()}: {damage.message}")
+        io.Error(error) => Failure.bad_input(error.unquoted())
+        Failure(failure) => failure
+      }
+    }
+  })
+
+  finished else panic("with_trace didn't run the replay")
 }
 
-fn play_saved(take input: io.Reader) -> Performance {
+fn play_saved(take input: io.Reader, watch: fn(Performance) fails Failure) -> Performance {
   // A replay plays the phases that it reads, and only succeeds if the checksum was right.
   claim before Performance.play(_, played) {
     last Reader.next_frame returned read and read == played
   }
 
+  claim if succeeds { Performance.play.calls.size == Reader.next_frame.calls.size }
   claim if succeeds { Reader.finish returned _ }
 
   var (reader, choreography) = Reader.begin(input)
   var performance = Performance(choreography)
-  while not performance.is_over() { performance.play(reader.next_frame()) }
+  while not performance.is_over() {
+    performance.play(reader.next_frame())
+    watch(performance)
+  }
+
   reader.finish()
   performance
 }
 
+// Gives `play` a function to call after each frame, which adds to the trace if there is one.
+fn with_trace(file: cli.File?, play: fn(fn(Performance) fails Failure) fails Failure) {
+  if file is none {
+    return play(_ => {})
+  }
+
+  with_output(file, add => {
+    add(report.trace_header)
+    play(performance => {
+      add(report.trace_rows(performance)) catch e { fail Failure.lost_output(e.unquoted()) }
+    })
+  })
+}
+
 // Saves what `fill` adds, all or nothing. If there's no file, it's thrown away.
 fn with_output<E>(file: cli.File?, fill: fn(fn([u8]) fails io.Error) fails E | io.Error) {
-  (if file is some(named) {
+  {
+    some(named) = file else return fill(_ => {})
     io.save_or_print(named.path(), fill)
-  } else {
-    fill(_ => {})
-  }) catch io.Error(e) {
+  } catch io.Error(e) {
     fail Failure.lost_output(e.unquoted())
   }
 }
@@ -104,7 +147,7 @@ fn refuse_overlap(other: cli.File, output: cli.File?) {
 fn run(command: Command) -> Performance {
   performance = match command {
     :perform(file, options) => perform(file, options)
-    :replay(file) => replay(file)
+    :replay(file, options) => replay(file, options)
   }
 
   io.with_stdout(add => add(report.summary(performance))) catch e {

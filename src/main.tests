@@ -116,3 +116,44 @@ test "whatever fails, a recording is the old one or the new one" with scenarios 
     check_all_or_nothing("perform calm --save show")
   })
 }
+
+test "a trace follows each crumb, and a replay's is the same" with scenarios {
+  with_tool(() => {
+    expect run_command("perform mishaps --save show --trace live.csv").exit_code == 1
+    expect run_command("replay show --trace again.csv").exit_code == 1
+    expect bytes_of("again.csv") == bytes_of("live.csv")
+
+    trace = read_file("live.csv") else panic("there's no trace")
+    lines = trace.lines()
+    expect lines.size == 1 + 3 * 250
+    expect lines[0] == "seconds,dancer,x,y,z,miss,state"
+    expect lines[1].starts_with("0.001,Odette,") and lines[1].ends_with(",held")
+
+    // The report says that Bo lands at 0.162 s.
+    expect lines.first_where(line => line.contains(",-110.0000,")) is some(landing)
+      and landing.starts_with("0.162,Bo,")
+    expect lines.all(line => line.ends_with(",fell") == line.contains(",-110.0000,"))
+  })
+}
+
+test "a trace can't replace another file of the command's" with scenarios {
+  with_tool(() => {
+    expect run_command("perform calm --save show").exit_code == 0
+    arguments = each(
+      "perform calm --trace calm",
+      "perform calm --save a --trace ./a",
+      "replay show --trace show",
+    )
+    outcome = run_command(arguments)
+    expect outcome.exit_code == 2 and outcome.stderr.contains("would overwrite")
+  })
+}
+
+test "a damaged recording leaves no trace" with scenarios {
+  with_tool(() => {
+    expect run_command("perform calm --save show").exit_code == 0
+    write_file("show", bytes_of("show") + [0])
+    expect run_command("replay show --trace out.csv").exit_code == 2
+    expect read_file("out.csv") is none
+  })
+}
