@@ -1,0 +1,43 @@
+#!/bin/sh
+# Flies the sample dances at full size through the built program, $PROGRAM, and replays them.
+set -eu
+
+dances=$(dirname "$0")/../dances
+
+# Performs a dance and replays it, and checks that both give the same exit code, report and trace.
+fly() {
+  live=0 again=0
+  "$PROGRAM" perform "$1" --save phases --trace live.csv > report || live=$?
+  "$PROGRAM" replay phases --trace again.csv > again || again=$?
+  [ "$live $again" = "$2 $2" ] || { echo "$1: exited with $live and $again, not $2"; cat report; exit 1; }
+  cmp report again
+  cmp live.csv again.csv
+}
+
+expect_line() {
+  grep -qxF -- "$1" report || { echo "expected '$1', but got:"; cat report; exit 1; }
+}
+
+fly "$dances/carousel.dance" 0
+expect_line '6 of 6 crumbs held through 6,000 frames (6.000 s).'
+
+# A worse solver would shake the crumbs well before it dropped one.
+awk -F, 'NR > 1 && $6 > 1 { print "over 1 mm from its mark: " $0; exit 1 }' live.csv
+
+# Every byte of the 6,000 frames, which end just before the checksum, is one of the 32 steps.
+[ "$(tail -c $((6000 * 512 + 4)) phases | head -c $((6000 * 512)) | tr -d '\000-\037' | wc -c)" -eq 0 ]
+
+fly "$dances/pas-de-deux.dance" 0
+expect_line '2 of 2 crumbs held through 6,000 frames (6.000 s).'
+
+fly "$dances/lurch.dance" 1
+expect_line 'Grace  held     within 0.4 mm of its mark'
+expect_line 'Hasty  fell     left its trap at 1.004 s and hit the floor at 1.163 s'
+expect_line 'Dozy   strayed  left its trap at 1.501 s and ended in the air, 4.6 mm from its mark'
+
+# The array is only strong enough for so many crumbs.
+awk 'BEGIN {
+  for (i = 0; i < 400; i++) print "dancer d" i " at", i % 20 * 8 - 76, int(i / 20) * 8 - 76, "0\nhold 300ms"
+}' > crowd.dance
+fly crowd.dance 1
+[ "$(grep -c ' fell ' report)" -gt 200 ]
