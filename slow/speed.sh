@@ -20,3 +20,16 @@ timeout 300 "$PROGRAM" perform "$scratch/long.dance" --save "$scratch/phases" > 
 timeout 300 "$PROGRAM" replay "$scratch/phases" > "$scratch/again"
 cmp "$scratch/live" "$scratch/again"
 cat "$scratch/live"
+
+# The array is only strong enough for so many crumbs.
+awk 'BEGIN {
+  for (i = 0; i < 400; i++) {
+    print "dancer d" i " at", i % 20 * 8 - 76, int(i / 20) * 8 - 76, 0
+    print "hold 300ms"
+  }
+}' > "$scratch/crowd.dance"
+code=0
+"$PROGRAM" perform "$scratch/crowd.dance" --save "$scratch/phases" > "$scratch/live" || code=$?
+[ "$code" -eq 1 ]
+[ "$(grep -c ' fell ' "$scratch/live")" -gt 200 ]
+"$PROGRAM" replay "$scratch/phases" | cmp - "$scratch/live"

@@ -53,6 +53,12 @@ test "a dance that can't be read exits with 2" with scenarios {
       stderr: "crumbs: typo: line 2: expected: dancer NAME at X Y Z\n",
     }
 
+    write_file("empty", "")
+    expect run_command("perform empty") == CommandResult {
+      exit_code: 2,
+      stderr: "crumbs: empty: a dance needs a dancer with a move\n",
+    }
+
     expect run_command("").exit_code == 2
     expect run_command("--help").stdout.contains("perform")
   })

@@ -34,10 +34,3 @@ fly "$dances/lurch.dance" 1
 expect_line 'Grace  held     within 0.4 mm of its mark'
 expect_line 'Hasty  fell     left its trap at 1.004 s and hit the floor at 1.163 s'
 expect_line 'Dozy   strayed  left its trap at 1.501 s and ended in the air, 4.6 mm from its mark'
-
-# The array is only strong enough for so many crumbs.
-awk 'BEGIN {
-  for (i = 0; i < 400; i++) print "dancer d" i " at", i % 20 * 8 - 76, int(i / 20) * 8 - 76, "0\nhold 300ms"
-}' > crowd.dance
-fly crowd.dance 1
-[ "$(grep -c ' fell ' report)" -gt 200 ]
