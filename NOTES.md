@@ -13,3 +13,18 @@
 5. Every crumb that falls is reported, with the time that it fell, and no other is said to have.
 6. A gentle dance stays up, and a sharp enough lurch leaves a crumb behind.
 7. A few thousand frames with half a dozen crumbs take seconds at most.
+
+## Other rules
+- A crumb that leaves its trap and later finds its way back has still strayed. The time that's
+  reported is when it first left.
+- The simulation ends with the last frame, so a crumb that's still dropping then has strayed.
+- A fallen crumb stays where it landed, and its trap dances on without it.
+- Crumbs don't bounce, touch each other or disturb the sound. A mesh at z = 110 stops one that's
+  thrown upward, and the floor goes on beyond the boards.
+- Marks may come as close as they like. Two that pass within about a centimeter usually spoil each
+  other's traps, and now and then shake out a bystander, since all of them share the array.
+- Names have to differ, and can't have a comma, a double quote, a # or a control character.
+- A damaged recording gets no report, and no trace file.
+- Each output file is replaced whole or not at all, and can't be the input or the other output.
+- A recording holds phases and not positions, so a later version with other physics would fly it
+  differently.
