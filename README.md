@@ -62,8 +62,9 @@ Proved:
   phases. The sums that sample it are only tested.
 - A live run plays each frame that it hands to the recording, and a replay plays each frame that it
   reads. A frame's bytes decode to the phases that were encoded. The rest of the file is only tested.
-- A crumb is marked as fallen just when it's on the floor, with the frame in which it landed. It's
-  only marked as held if it was in its trap after every frame. The report's wording is only tested.
+- A crumb is marked as fallen just when it's on the floor, and the time of its fall never changes. A
+  frame only leaves it marked as held if it's within reach of the mark that it was given. That each
+  crumb is given the right mark and time, and the report's wording, are only tested.
 
 Tested:
 - The tolerances above, against a separate plain version in F64, on generated points and phases.
