@@ -18,7 +18,15 @@ expect_line() {
   grep -qxF -- "$1" report || { echo "expected '$1', but got:"; cat report; exit 1; }
 }
 
+# A recording only replays as it was performed while the arithmetic stays the same to the last bit.
+# These checksums of the phases and the trace are from the first version of the program.
+expect_checksum() {
+  actual=$(cat phases live.csv | cksum)
+  [ "$actual" = "$1" ] || { echo "expected the checksum $1, but got $actual"; exit 1; }
+}
+
 fly "$dances/carousel.dance" 0
+expect_checksum '3542114807 4838101'
 expect_line '6 of 6 crumbs held through 6,000 frames (6.000 s).'
 
 # A worse solver would shake the crumbs well before it dropped one.
@@ -28,9 +36,11 @@ awk -F, 'NR > 1 && $6 > 1 { print "over 1 mm from its mark: " $0; exit 1 }' live
 [ "$(tail -c $((6000 * 512 + 4)) phases | head -c $((6000 * 512)) | tr -d '\000-\037' | wc -c)" -eq 0 ]
 
 fly "$dances/pas-de-deux.dance" 0
+expect_checksum '1241410296 3682388'
 expect_line '2 of 2 crumbs held through 6,000 frames (6.000 s).'
 
 fly "$dances/lurch.dance" 1
+expect_checksum '438496317 1318106'
 expect_line 'Grace  held     within 0.4 mm of its mark'
 expect_line 'Hasty  fell     left its trap at 1.004 s and hit the floor at 1.163 s'
 expect_line 'Dozy   strayed  left its trap at 1.501 s and ended in the air, 4.6 mm from its mark'

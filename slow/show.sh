@@ -1,0 +1,24 @@
+#!/bin/sh
+# Performs and replays the show that the program is tuned on, with the build that $PROGRAM names.
+# It prints the time and memory that each took, and checks all that they wrote.
+set -eu
+
+scratch=$(mktemp -d)
+trap 'rm -r "$scratch"' EXIT
+awk -f "$(dirname "$0")/show.awk" > "$scratch/show.dance"
+
+# One crumb falls, so the exit code has to be 1.
+measure() {
+  code=0
+  env time -q -f "$1: %e s, %M KB" "$PROGRAM" "$@" > "$scratch/$1.txt" || code=$?
+  [ "$code" -eq 1 ]
+}
+
+measure perform "$scratch/show.dance" --save "$scratch/phases" --trace "$scratch/trace.csv"
+measure replay "$scratch/phases"
+cmp "$scratch/perform.txt" "$scratch/replay.txt"
+grep -qxF '7 of 8 crumbs held through 120,000 frames (120.000 s).' "$scratch/replay.txt"
+
+# This is what the first version of the program wrote.
+actual=$(cat "$scratch/phases" "$scratch/trace.csv" | cksum)
+[ "$actual" = '3547923094 109551156' ] || { echo "the phases or the trace have changed"; exit 1; }
