@@ -1,5 +1,6 @@
 import random
 import ./device { Phase }
+import ./original
 import ./plain { Spot }
 
 // README.md states these.
@@ -65,4 +66,12 @@ test "a trap pulls toward its center from every side" {
   trap = vec3(10.0, -20.0, 5.0)
   offset = each(vec3(1.0, 0.0, 0.0), vec3(0.0, 1.0, 0.0), vec3(0.0, 0.0, 1.0)) * each(-1.0, 1.0)
   expect sample_of(plain.focus(trap, 16), trap + offset).force.dot(offset) < -5000.0
+}
+
+test "a sample is exactly the original's" (seed: u64, spot: Spot, is_flung: Bool) {
+  var rng = random.new(seed), phases: Phases = [0; transducer_count], waves = Waves {}
+  for edit phase in phases { phase = Phase(rng.below(32)) }
+  point = if is_flung { spot.point() * vec3(60.0, 7.0, 1.0) } else { spot.point() }
+  sample = Field(phases).sample(point, edit waves)
+  expect (sample.pressure, sample.force) == original.sample(phases, point)
 }

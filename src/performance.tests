@@ -1,3 +1,4 @@
+import ./original
 import ./solver { Solver }
 
 fn fates_of(choreography: Str) -> List<Fate> {
@@ -43,4 +44,27 @@ test "crumbs follow the phases that are played, and not the choreography" {
   elsewhere = solver.solve([Point { x: -40.0, y: 30.0, z: 0.0 }])
   while not performance.is_over() { performance.play(elsewhere) }
   expect performance.performers[0].fate is :fell(_, _)
+}
+
+test "crumbs fly exactly as in the original, while they hold, drop and lie on the floor" {
+  var performance = Performance(dance.parse("""
+    dancer A at 0 30 0
+      circle 20 around 0 0 rising 2 in 90ms
+    dancer B at -30 -20 -100
+      dash to 30 -20 -60 in 1ms
+    dancer C at 50 0 20
+    """))
+
+  var solver = Solver(3)
+  var models = performance.dance.marks(0).map(position => original.Crumb { position })
+  while not performance.is_over() {
+    phases = solver.solve(performance.next_marks())
+    performance.play(phases)
+    for i, edit model in models {
+      model.fly(phases)
+      expect performance.performers[i].crumb.position == model.position
+    }
+  }
+
+  expect performance.performers[1].fate is :fell(_, _)
 }

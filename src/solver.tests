@@ -1,4 +1,6 @@
+import random
 import vectors { vec3 }
+import ./original
 import ./plain { Spot }
 
 fn steps_for(marks: [Point]) -> List<Int> {
@@ -54,4 +56,37 @@ test "two marks that coincide or contradict each other don't cost a third its tr
   gap = each(0.0, 2.5)
   apart = vec3(0.0, 40.0, 0.0)
   expect has_trap(steps_for([vec3(0.0, 0.0, 0.0), vec3(0.0, 0.0, gap), apart]), apart)
+}
+
+fn anywhere(edit rng: random.Rng) -> Point {
+  vec3(rng.float() * 160.0 - 80.0, rng.float() * 160.0 - 80.0, rng.float() * 200.0 - 100.0)
+}
+
+// Between frames, each mark stays put, creeps, leaps or lands on the first one.
+fn expect_original_answers(count: Size, seed: u64) {
+  var rng = random.new(seed), solver = Solver(count), model = original.Solver(count)
+  var marks = List.filled_by(count, _ => anywhere(edit rng))
+  for _ in 0..8 {
+    expect solver.solve(marks) == model.solve(marks)
+    expect solver.traps.map(trap => trap.phase) == model.trap_phases()
+    for i in 0..count {
+      marks[i] = match rng.below(8) {
+        0..=2 => marks[i]
+        3..=5 => marks[i].mix(anywhere(edit rng), 0.001)
+        6 => anywhere(edit rng)
+        else => marks[0]
+      }
+    }
+  }
+}
+
+type FewTraps = Size where 1 <= it <= 4
+
+test "a few marks get exactly the original's phases" (count: FewTraps, seed: u64) {
+  expect_original_answers(count, seed)
+}
+
+test "many marks get exactly the original's phases" {
+  set_time_limit(120s)
+  expect_original_answers(each(7, 8, 9, 17), 1)
 }
