@@ -11,6 +11,9 @@ pub const side = 16
 pub const per_board = side * side
 pub const transducer_count = 2 * per_board
 
+// The lower board is 0, and the upper is 1.
+pub type Board = Size where it < 2
+
 pub const pitch = 10.5          // between the centers of neighboring transducers
 pub const board_height = 120.0  // from the center of the stage to either board
 

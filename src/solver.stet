@@ -5,10 +5,12 @@
 // phase at each transducer, and sends that forward to see what the traps get. Each trap then
 // corrects what it asks for. The propagation terms are worked out once a frame, and both directions
 // of every iteration reuse them.
+import hint
 import math { pi }
-import vectors { Vec2, vec2 }
-import ./device { Phases, Phasors, per_board, transducer_count }
-import ./sound { Point, Waves }
+import vectors { Vec2, Vec3, vec2 }
+import cpu/simd512
+import ./device { Board, Phases, Phasors, per_board, side }
+import ./sound { BoardTerms, Point, Row, Sight, Terms, row_pairs }
 
 // A frame starts from the last one's answer, so only the first needs many iterations.
 const iterations = 4
@@ -29,138 +31,296 @@ const max_weight = 3.0
 // This is added to divisors, in case a trap gets no sound at all.
 const faint = 1.0
 
-const lanes = 16
+// Traps are corrected a bank at a time, one in each lane of a vector. The last bank's spare lanes
+// are worked on too, but no transducer is asked for anything on their behalf.
+const bank_size = 8
 
-// A complex number, with x as its real part. `rotate` multiplies two of them.
+type Lanes<T> = [T; bank_size]
+
+// A complex number, with x as its real part.
 type Complex = Vec2<F64>
 
-type Trap {
-  waves: Waves = Waves {},
-  phase: F64,  // of the lower beam at the mark. Any will do, so it drifts to what comes easiest
-  skew: F64 = 0.0,  // turns the beams against each other, which moves the node up or down
-  weight: F64 = 1.0,  // its share of the array's effort
-  lower: Beam = Beam {},
-  upper: Beam = Beam {},
+type Bank {
+  // The lower beam's phase at the mark. Any will do, so it drifts to what comes easiest.
+  phase: Lanes<F64>,
+
+  // Turns the beams against each other, which moves the node up or down.
+  skew: Lanes<F64> = [0.0; bank_size],
+
+  weight: Lanes<F64> = [1.0; bank_size],  // a trap's share of the array's effort
+  beams: [Beams; 2] = [Beams {}; 2],      // the lower board's and the upper's
 }
 
-// One board's part in a trap.
-type Beam {
-  // Steers the beam sideways. Without it, the other traps' sound pushes a trap a millimeter or two
+// One board's part in a bank of traps.
+type Beams {
+  // Steers a beam sideways. Without it, the other traps' sound pushes a trap a millimeter or two
   // off its mark, by an amount that keeps changing, and that shakes crumbs out.
-  tilt: Vec2<F64> = Vec2.zero(),
+  tilt_x: Lanes<F64> = [0.0; bank_size],
+  tilt_y: Lanes<F64> = [0.0; bank_size],
 
-  // What the last iteration gave: the pressure at the mark, and how far off center the beam was.
-  pressure: Complex = Vec2.zero(),
-  miss: Vec2<F64> = Vec2.zero(),
+  // What the next iteration asks for: the real and imaginary parts of the pressure, and the tilt.
+  asked: [Lanes<F32>; 4] = [[0.0; bank_size]; 4],
+
+  // What the last iteration gave at each mark. For the board's waves w, these are the real and
+  // imaginary parts of Σ w, Σ n_x w and Σ n_y w.
+  heard: [Lanes<F32>; 6] = [[0.0; bank_size]; 6],
 }
 
-pub type Solver { traps: List<Trap>, drive: Phasors = Phasors {}, has_run: Bool = false }
+// A sum runs down each of a board's 16 columns separately. This holds a bank's worth of them, cut
+// into quarters of 4 columns a trap, so that all of its traps can be added up side by side.
+type Quarters = [[F32; 4 * bank_size]; 4]
+
+type Scratch { drive: Phasors = Phasors {}, heard: [Quarters; 6] = [[[0.0; 4 * bank_size]; 4]; 6] }
+
+pub type Solver {
+  banks: List<Bank>,
+  aimed: List<Vec3<F32>>,        // the last frame's marks
+  sights: List<Sight>,           // of those marks
+  terms: [List<BoardTerms>; 2],  // for each board, and then each of those marks
+  moved: List<Size> = [],        // the traps that need new terms in this frame
+  strengths: List<F64>,          // one for each lane of each bank
+  scratch: Box<Scratch> = Box.of(Scratch {}),
+  has_run: Bool = false,
+}
 
 pub fn Solver.new(trap_count: Size) -> Solver {
+  bank_count = trap_count.ceil_div(bank_size)
+  Solver {
+    banks: List.filled_by(bank_count, number => Bank(number * bank_size)),
+    aimed: List.filled(trap_count, Vec3.zero()),
+    sights: List.filled(trap_count, Sight(Vec3.zero())),
+    terms: [blank_terms(trap_count), blank_terms(trap_count)],
+    strengths: List.filled(bank_count * bank_size, 0.0),
+  }
+}
+
+fn blank_terms(trap_count: Size) -> List<BoardTerms> {
+  List.filled(trap_count, [Terms {}; row_pairs])
+}
+
+fn Bank.new(first_trap: Int) -> Bank {
   // Traps that began in step would stay so in a symmetric dance, and crowd a few transducers.
   golden_angle = pi * (3.0 - F64(5).sqrt())
-  Solver { traps: List.filled_by(trap_count, i => Trap { phase: golden_angle * F64(i) * F64(i) }) }
+  var bank = Bank { phase: [0.0; bank_size] }
+  for k in 0..bank_size {
+    bank.phase[k] = golden_angle * F64(first_trap + k) * F64(first_trap + k)
+  }
+
+  bank.plan()
+  bank
 }
 
 // Returns the phases for the next frame.
-pub fn Solver.solve(edit self, marks: [Point]) -> Phases {
-  require marks.size == @traps.size
+pub simd fn Solver.solve(edit self, marks: [Point]) -> Phases {
+  require marks.size == @aimed.size
 
-  for i, mark in marks { @traps[i].waves.aim_at(mark) }
-  rounds = if @has_run { iterations } else { first_iterations }
-  for _ in 0..rounds {
-    send_back(@traps, edit @drive)
-    send_forward(@drive, edit @traps)
-    mean_strength = math.sum_of(@traps, trap => trap.strength()) / F64(@traps.size)
-    for edit trap in @traps { trap.correct(mean_strength) }
-  }
-
-  @has_run = true
-  device.round_phases(@drive)
-}
-
-simd fn send_back(traps: [Trap], edit drive: Phasors) {
-  drive.re.fill(0.0)
-  drive.im.fill(0.0)
-  for trap in traps {
-    trap.lower.ask(polar(trap.weight, trap.phase + trap.skew), trap.waves, 0, edit drive)
-    trap.upper.ask(-polar(trap.weight, trap.phase - trap.skew), trap.waves, per_board, edit drive)
-  }
-
-  // A transducer can't be turned down, so only the angle counts. Where there's none, any will do.
-  for t in 0..transducer_count {
-    (re, im) = (drive.re[t], drive.im[t])
-    length = re.mul_add(re, im * im).sqrt()
-    scale = 1.0 / length
-    drive.re[t] = if length > 0.0 { re * scale } else { 1.0 }
-    drive.im[t] = if length > 0.0 { im * scale } else { 0.0 }
-  }
-}
-
-// Adds wanted × (1 + i tilt·n) × conj(wave) to each transducer of the board that begins at `first`.
-inline fn Beam.ask(self, wanted: Complex, waves: Waves, first: Size, edit drive: Phasors) {
-  require first <= per_board
-
-  (plain, tilt) = (wanted.to_f32(), @tilt.to_f32())
-  for t in first..first + per_board {
-    turn = tilt.x.mul_add(waves.along_x[t], tilt.y * waves.along_y[t])
-    (re, im) = (turn.mul_add(-plain.y, plain.x), turn.mul_add(plain.x, plain.y))
-    drive.re[t] = re.mul_add(waves.pressure.re[t], im.mul_add(waves.pressure.im[t], drive.re[t]))
-    drive.im[t] = im.mul_add(waves.pressure.re[t], (-re).mul_add(waves.pressure.im[t], drive.im[t]))
-  }
-}
-
-simd fn send_forward(drive: Phasors, edit traps: [Trap]) {
-  for edit trap in traps {
-    trap.lower.listen(trap.waves, 0, drive)
-    trap.upper.listen(trap.waves, per_board, drive)
-  }
-}
-
-// Sums the waves w of the board that begins at `first`. A beam is centered if it gets no louder to
-// either side, and its slope along x is in proportion to Im(Σ n_x w / Σ w).
-inline fn Beam.listen(edit self, waves: Waves, first: Size, drive: Phasors) {
-  require first <= per_board
-
-  // The rows are for Σ w, Σ n_x w and Σ n_y w.
-  var re_rows = [[F32(0); lanes]; 3], im_rows = [[F32(0); lanes]; 3]
-  for row in 0..per_board by lanes {
-    for k in 0..lanes {
-      t = first + row + k
-      re = waves.pressure.re[t].mul_add(drive.re[t], -(waves.pressure.im[t] * drive.im[t]))
-      im = waves.pressure.re[t].mul_add(drive.im[t], waves.pressure.im[t] * drive.re[t])
-      re_rows[0][k] += re
-      im_rows[0][k] += im
-      re_rows[1][k] = re.mul_add(waves.along_x[t], re_rows[1][k])
-      im_rows[1][k] = im.mul_add(waves.along_x[t], im_rows[1][k])
-      re_rows[2][k] = re.mul_add(waves.along_y[t], re_rows[2][k])
-      im_rows[2][k] = im.mul_add(waves.along_y[t], im_rows[2][k])
+  // A trap that stays where it was keeps its terms.
+  @moved.clear()
+  for trap, mark in marks {
+    at = mark.to_f32()
+    if not @has_run or at != @aimed[trap] {
+      @aimed[trap] = at
+      @sights[trap] = Sight(at)
+      @moved.push(trap)
     }
   }
 
-  @pressure = total(re_rows[0], im_rows[0])
-  slope_x = @pressure.cross(total(re_rows[1], im_rows[1]))
-  slope_y = @pressure.cross(total(re_rows[2], im_rows[2]))
-  @miss = vec2(slope_x, slope_y) / (@pressure.length_squared() + faint)
+  edit scratch = @scratch.value
+  rounds = if @has_run { iterations } else { first_iterations }
+  for round in 0..rounds {
+    // One board's terms about fill the processor's nearest cache. So each board goes back and
+    // forward before the other does, and a round begins with the board that ended the last one.
+    for turn in 0..2 {
+      board = (round + turn) % 2
+      if round == 0 { sound.aim(edit @terms[board], board, @sights, @moved) }
+      send_back(@banks, @terms[board], board, edit scratch.drive)
+      send_forward(edit scratch, @terms[board], board, edit @banks)
+    }
+
+    for number, bank in @banks {
+      @strengths.chunk(number, bank_size).copy_from(bank.strengths())
+    }
+
+    mean_strength = math.sum(@strengths[..marks.size]) / F64(marks.size)
+    for edit bank in @banks { bank.correct(mean_strength) }
+  }
+
+  @has_run = true
+  device.round_phases(scratch.drive)
 }
 
-inline fn total(re: [F32; lanes], im: [F32; lanes]) -> Complex {
-  vec2(math.sum(re), math.sum(im)).to_f64()
+// This many rows of transducers are summed over all the traps while they stay in registers.
+const block = 4
+
+type Block { re: [Row; block] = [[0.0; side]; block], im: [Row; block] = [[0.0; side]; block] }
+
+// Drives each of a board's transducers with the sum of what the traps ask of it.
+//
+// This and the other big loops aren't inlined, since their copies would overflow the processor's
+// cache of decoded instructions.
+simd fn send_back(banks: [Bank], terms: [BoardTerms], board: Board, edit drive: Phasors) {
+  hint.no_inline()
+  simd512.enable()
+  var last = Block {}
+  for first in 0..side by block {
+    var sums = Block {}
+    for share in 0..block {
+      // The divider only works alongside the sums if its work is spread out among them.
+      if first > 0 { last.drive_row(share, board, first - block, edit drive) }
+      for trap in share * terms.size / block..(share + 1) * terms.size / block {
+        sums.add(banks[trap / bank_size].beams[board], trap % bank_size, terms[trap], first)
+      }
+    }
+
+    last = sums
+  }
+
+  for row in 0..block { last.drive_row(row, board, side - block, edit drive) }
 }
 
-// Moves the trap toward being as strong as the rest, with its node on the mark.
-fn Trap.correct(edit self, mean_strength: F64) {
-  shortfall = (mean_strength - @strength()) / (mean_strength + @strength() + faint)
-  @weight = (@weight * (1.0 + weight_gain * shortfall)).clamp(1.0 / max_weight, max_weight)
-  @phase += phase_gain * angle_between(polar(1.0, @phase), @lower.pressure - @upper.pressure)
-  @skew = fade * @skew + skew_gain * angle_between(@lower.pressure, -@upper.pressure)
-  @lower.tilt = @lower.tilt * fade - @lower.miss * tilt_gain
-  @upper.tilt = @upper.tilt * fade - @upper.miss * tilt_gain
+// Adds asked × (1 + i tilt·n) × conj(wave) for one trap, to the block that begins at row `first`.
+inline fn Block.add(edit self, beams: Beams, lane: Size, terms: BoardTerms, first: Size) {
+  level = vec2(beams.asked[0][lane], beams.asked[1][lane])
+  tilt = vec2(beams.asked[2][lane], beams.asked[3][lane])
+  for row in 0..block {
+    (wave, half) = (terms[(first + row) / 2], row % 2 * side)
+    for k in 0..side {
+      turn = tilt.x.mul_add(wave.along_x[half + k], tilt.y * wave.along_y[half + k])
+      (re, im) = ((-turn).mul_add(level.y, level.x), turn.mul_add(level.x, level.y))
+      @re[row][k] = re.mul_add(wave.re[half + k], im.mul_add(wave.im[half + k], @re[row][k]))
+      @im[row][k] = im.mul_add(wave.re[half + k], (-re).mul_add(wave.im[half + k], @im[row][k]))
+    }
+  }
+}
+
+// A transducer can't be turned down, so only the angle counts. Where there's none, any will do.
+inline fn Block.drive_row(self, row: Size, board: Board, first: Size, edit drive: Phasors) {
+  start = board * per_board + (first + row) * side
+  for k in 0..side {
+    (re, im) = (@re[row][k], @im[row][k])
+    length = re.mul_add(re, im * im).sqrt()
+    scale = 1.0 / length
+    drive.re[start + k] = if length > 0.0 { re * scale } else { 1.0 }
+    drive.im[start + k] = if length > 0.0 { im * scale } else { 0.0 }
+  }
+}
+
+// Works out what each trap hears from a board.
+simd fn send_forward(edit scratch: Scratch, terms: [BoardTerms], board: Board, edit banks: [Bank]) {
+  hint.no_inline()
+  simd512.enable()
+  for number, edit bank in banks {
+    for trap in number * bank_size..min(terms.size, (number + 1) * bank_size) {
+      columns = listen(terms[trap], board, scratch.drive)
+      start = trap % bank_size * 4
+      for sum in 0..6 {
+        for quarter in 0..4 {
+          var part = [F32(0); 4]
+          for k in 0..4 { part[k] = columns[sum][4 * quarter + k] }
+          for k in 0..4 { scratch.heard[sum][quarter][start + k] = part[k] }
+        }
+      }
+    }
+
+    for sum in 0..6 { bank.beams[board].heard[sum] = totals(scratch.heard[sum]) }
+  }
+}
+
+// Returns the six sums of Beams.heard, for each column.
+inline fn listen(terms: BoardTerms, board: Board, drive: Phasors) -> [Row; 6] {
+  var sums = [[F32(0); side]; 6]
+  for row in 0..side {
+    (wave, half, start) = (terms[row / 2], row % 2 * side, board * per_board + row * side)
+    for k in 0..side {
+      (wave_re, wave_im) = (wave.re[half + k], wave.im[half + k])
+      re = wave_re.mul_add(drive.re[start + k], -(wave_im * drive.im[start + k]))
+      im = wave_re.mul_add(drive.im[start + k], wave_im * drive.re[start + k])
+      sums[0][k] += re
+      sums[1][k] += im
+      sums[2][k] = re.mul_add(wave.along_x[half + k], sums[2][k])
+      sums[3][k] = im.mul_add(wave.along_x[half + k], sums[3][k])
+      sums[4][k] = re.mul_add(wave.along_y[half + k], sums[4][k])
+      sums[5][k] = im.mul_add(wave.along_y[half + k], sums[5][k])
+    }
+  }
+
+  sums
+}
+
+// Adds up each trap's 16 columns, in the order that math.sum would.
+inline fn totals(quarters: Quarters) -> Lanes<F32> {
+  var fours = [F32(0); 4 * bank_size], twos = [F32(0); 2 * bank_size], ones = [F32(0); bank_size]
+  for k in 0..4 * bank_size {
+    fours[k] = quarters[0][k] + quarters[1][k] + quarters[2][k] + quarters[3][k]
+  }
+
+  for k in 0..2 * bank_size {
+    twos[k] = fours[k / 2 * 4 + k % 2] + fours[k / 2 * 4 + k % 2 + 2]
+  }
+
+  for k in 0..bank_size { ones[k] = twos[2 * k] + twos[2 * k + 1] }
+  ones
+}
+
+// Moves each trap toward being as strong as the rest, with its node on the mark.
+simd fn Bank.correct(edit self, mean_strength: F64) {
+  hint.no_inline()
+  simd512.enable()
+  strength = @strengths()
+  for k in 0..bank_size {
+    shortfall = (mean_strength - strength[k]) / (mean_strength + strength[k] + faint)
+    @weight[k] = (@weight[k] * (1.0 + weight_gain * shortfall)).clamp(1.0 / max_weight, max_weight)
+    (lower, upper) = (@beams[0].pressure(k), @beams[1].pressure(k))
+    @phase[k] += phase_gain * angle_between(polar(1.0, @phase[k]), lower - upper)
+    @skew[k] = fade * @skew[k] + skew_gain * angle_between(lower, -upper)
+  }
+
+  for board in 0..2 { @beams[board].center() }
+  @plan()
+}
+
+// A beam is centered if it gets no louder to either side, and its slope along x is in proportion
+// to Im(Σ n_x w / Σ w).
+inline fn Beams.center(edit self) {
+  for k in 0..bank_size {
+    pressure = @pressure(k)
+    loudness = pressure.length_squared() + faint
+    @tilt_x[k] = @tilt_x[k] * fade - pressure.cross(@sum(2, k)) / loudness * tilt_gain
+    @tilt_y[k] = @tilt_y[k] * fade - pressure.cross(@sum(4, k)) / loudness * tilt_gain
+  }
+}
+
+// Works out what to ask of each board. The two beams are half a cycle apart.
+inline fn Bank.plan(edit self) {
+  for k in 0..bank_size {
+    @beams[0].ask(k, polar(@weight[k], @phase[k] + @skew[k]))
+    @beams[1].ask(k, -polar(@weight[k], @phase[k] - @skew[k]))
+  }
+}
+
+inline fn Beams.ask(edit self, lane: Size, pressure: Complex) {
+  @asked[0][lane] = F32(pressure.x)
+  @asked[1][lane] = F32(pressure.y)
+  @asked[2][lane] = F32(@tilt_x[lane])
+  @asked[3][lane] = F32(@tilt_y[lane])
 }
 
 // A standing wave's force is in proportion to the product of its two beams.
-fn Trap.strength(self) -> F64 { (@lower.pressure.length() * @upper.pressure.length()).sqrt() }
+inline fn Bank.strengths(self) -> Lanes<F64> {
+  var strengths = [0.0; bank_size]
+  for k in 0..bank_size {
+    strengths[k] = (@beams[0].pressure(k).length() * @beams[1].pressure(k).length()).sqrt()
+  }
 
-fn polar(length: F64, angle: F64) -> Complex { vec2(angle.cos(), angle.sin()) * length }
+  strengths
+}
 
-fn angle_between(from: Complex, to: Complex) -> F64 { from.cross(to).atan2(from.dot(to)) }
+inline fn Beams.pressure(self, lane: Size) -> Complex { @sum(0, lane) }
+
+inline fn Beams.sum(self, first: Size, lane: Size) -> Complex {
+  vec2(F64(@heard[first][lane]), F64(@heard[first + 1][lane]))
+}
+
+inline fn polar(length: F64, angle: F64) -> Complex { vec2(angle.cos(), angle.sin()) * length }
+
+inline fn angle_between(from: Complex, to: Complex) -> F64 { from.cross(to).atan2(from.dot(to)) }

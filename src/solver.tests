@@ -68,7 +68,8 @@ fn expect_original_answers(count: Size, seed: u64) {
   var marks = List.filled_by(count, _ => anywhere(edit rng))
   for _ in 0..8 {
     expect solver.solve(marks) == model.solve(marks)
-    expect solver.traps.map(trap => trap.phase) == model.trap_phases()
+    phases = List.filled_by(count, i => solver.banks[i / bank_size].phase[i % bank_size])
+    expect phases == model.trap_phases()
     for i in 0..count {
       marks[i] = match rng.below(8) {
         0..=2 => marks[i]

@@ -7,9 +7,11 @@
 // where k is the wavenumber and a is the piston's radius. Nothing echoes or casts a shadow.
 must not panic
 
+import hint
 import math { pi, tau }
 import vectors { Vec3 }
-import ./device { Phasors, per_board, side, transducer_count }
+import cpu/simd512
+import ./device { Board, Phasors, per_board, side, transducer_count }
 
 // A position in millimeters from the center of the stage.
 pub type Point = Vec3<F64>
@@ -74,6 +76,150 @@ pub simd fn Waves.aim_at(edit self, point: Point) {
   }
 }
 
+// A vector with a number for each transducer in a row.
+pub type Row = [F32; side]
+
+// Waves are worked out two vectors at a time, which gives the processor enough to get on with.
+pub const width = 2 * side
+
+pub type Wide = [F32; width]
+
+pub inline fn row_of(value: fn(Size) -> F32) -> Row {
+  var row: Row = [0.0; side]
+  for k in 0..side { row[k] = value(k) }
+  row
+}
+
+pub inline fn wide_of(value: fn(Size) -> F32) -> Wide {
+  var wide: Wide = [0.0; width]
+  for k in 0..width { wide[k] = value(k) }
+  wide
+}
+
+// The x of each column of transducers, and also the y of each row.
+pub const offsets: Row = row_of(place => F32((F64(place) - F64(side - 1) / 2.0) * device.pitch))
+
+// The z of the lower board and the upper.
+pub const heights: [F32; 2] = [F32(-device.board_height), F32(device.board_height)]
+
+// Waves are worked out in four stages: a Path, a Span, a Ray, and its pressure. Each is a long
+// chain of operations, and the first two wait for the divider. So a fast loop keeps four sets of
+// waves under way, one in each stage.
+pub data Path { off_axis_squared: Wide, distance: Wide }
+
+pub inline fn Path.new(off_axis_squared: Wide, z: Wide) -> Path {
+  Path { off_axis_squared, distance: wide_of(k => z[k].mul_add(z[k], off_axis_squared[k]).sqrt()) }
+}
+
+pub data Span { path: Path, inverse: Wide }  // 1 / d
+
+pub inline fn Span.new(path: Path) -> Span {
+  Span { path, inverse: wide_of(k => 1.0 / path.distance[k]) }
+}
+
+pub data Ray {
+  twice_peak: Wide,   // twice the amplitude that it would have on the piston's axis
+  sin_squared: Wide,  // of θ
+  half_angle: Wide,   // half of kd, brought within a quarter cycle of zero
+}
+
+pub inline fn Ray.new(span: Span) -> Ray {
+  cycles = wide_of(k => span.path.distance[k] * F32(1.0 / wavelength))
+  Ray {
+    twice_peak: wide_of(k => F32(2.0 * strength) * span.inverse[k]),
+    sin_squared: wide_of(k => span.path.off_axis_squared[k] * span.inverse[k] * span.inverse[k]),
+    half_angle: wide_of(k => (cycles[k] - cycles[k].round_half_even()) * F32(pi)),
+  }
+}
+
+// Returns the real and imaginary parts of each wave in Pa, while its transducer's phase is zero.
+pub inline fn Ray.pressure(self) -> (Wide, Wide) {
+  var re: Wide = [0.0; width], im: Wide = [0.0; width]
+  for k in 0..width {
+    twice_amplitude = @twice_peak[k] * directivity(@sin_squared[k])
+    (cos, sin) = cos_sin(@half_angle[k])
+    re[k] = twice_amplitude * sin.mul_add(-sin, 0.5)
+    im[k] = twice_amplitude * (sin * cos)
+  }
+
+  (re, im)
+}
+
+// What two rows of transducers send to one point while their phases are zero, and the sideways part
+// of the unit vector along which each wave travels. These are the solver's propagation terms.
+pub data Terms {
+  re: Wide = [0.0; width],  // Pa
+  im: Wide = [0.0; width],
+  along_x: Wide = [0.0; width],
+  along_y: Wide = [0.0; width],
+}
+
+pub const row_pairs = side / 2
+
+pub type BoardTerms = [Terms; row_pairs]
+
+// Where a point between the boards is, as seen from each column, row and board.
+pub type Sight { x: Row, y: Row, y_squared: Row, z: Row }
+
+pub inline fn Sight.new(at: Vec3<F32>) -> Sight {
+  y = row_of(k => at.y - offsets[k])
+  Sight {
+    x: row_of(k => at.x - offsets[k]),
+    y,
+    y_squared: row_of(k => y[k] * y[k]),
+    z: row_of(k => at.z - heights[k % 2]),  // A whole row keeps a list of these aligned.
+  }
+}
+
+inline fn Sight.path(self, board: Board, pair: Size) -> Path {
+  require pair < row_pairs
+
+  x = wide_of(k => @x[k % side])
+  Path(wide_of(k => x[k].mul_add(x[k], @y_squared[2 * pair + k / side])), wide_of(_ => @z[board]))
+}
+
+// Works out a board's terms for the sights with these indexes. The stages run on from each sight
+// into the next.
+pub simd fn aim(edit terms: [BoardTerms], board: Board, sights: [Sight], indexes: [Size]) {
+  require terms.size == sights.size
+  require every index in indexes { index < sights.size }
+
+  hint.no_inline()
+  simd512.enable()
+  first = indexes.first() else return
+  var early = Span(sights[first].path(board, 0))
+  var span = Span(sights[first].path(board, 1)), path = sights[first].path(board, 2)
+  var ray = Ray(early)
+  point_along(edit terms[first][0], sights[first], 0, early)
+  for i, index in indexes {
+    next = indexes[min(i + 1, indexes.size - 1)]
+    for pair in 0..row_pairs {
+      (terms[index][pair].re, terms[index][pair].im) = ray.pressure()
+
+      ray = Ray(span)
+      (soon, soon_pair) = run_on(pair + 1, index, next)
+      point_along(edit terms[soon][soon_pair], sights[soon], soon_pair, span)
+
+      span = Span(path)
+      (later, later_pair) = run_on(pair + 3, index, next)
+      path = sights[later].path(board, later_pair)
+    }
+  }
+}
+
+// Returns the index and the pair of rows that `pair` stands for, since it may be past the board's
+// end.
+inline fn run_on(pair: Size, index: Size, next: Size) -> (Size, Size) {
+  (if pair < row_pairs { index } else { next }, pair % row_pairs)
+}
+
+inline fn point_along(edit terms: Terms, sight: Sight, pair: Size, span: Span) {
+  require pair < row_pairs
+
+  terms.along_x = wide_of(k => sight.x[k % side] * span.inverse[k])
+  terms.along_y = wide_of(k => sight.y[2 * pair + k / side] * span.inverse[k])
+}
+
 // Returns 2 J1(ka sin θ) / (ka sin θ) by its power series. The first term left out is under 3e-7.
 inline fn directivity(sin_squared: F32) -> F32 {
   u = sin_squared * F32(wavenumber * wavenumber * piston_radius * piston_radius / 4.0)
@@ -87,12 +233,16 @@ inline fn directivity(sin_squared: F32) -> F32 {
     .mul_add(u, 1.0)
 }
 
-// The library's sin and cos don't vectorize. This sums their series for half of the angle, which is
-// within a quarter cycle of zero, and then doubles it. The error is about 1e-6.
 inline fn cos_sin_of_cycles(cycles: F32) -> (F32, F32) {
-  half = (cycles - cycles.round_half_even()) * F32(pi)
-  u = half * half
-  sin = half
+  (cos, sin) = cos_sin((cycles - cycles.round_half_even()) * F32(pi))
+  twice_sin = sin + sin
+  (twice_sin.mul_add(-sin, 1.0), twice_sin * cos)
+}
+
+// Sums the series for an angle within a quarter cycle of zero. The error is about 1e-6.
+inline fn cos_sin(angle: F32) -> (F32, F32) {
+  u = angle * angle
+  sin = angle
     * u
       .mul_add(-1.0 / 39_916_800.0, 1.0 / 362_880.0)
       .mul_add(u, -1.0 / 5040.0)
@@ -106,6 +256,5 @@ inline fn cos_sin_of_cycles(cycles: F32) -> (F32, F32) {
     .mul_add(u, -1.0 / 2.0)
     .mul_add(u, 1.0)
 
-  twice_sin = sin + sin
-  (twice_sin.mul_add(-sin, 1.0), twice_sin * cos)
+  (cos, sin)
 }
