@@ -3,8 +3,8 @@ must not panic
 
 import vectors { Vec3, vec3 }
 import ./device
-import ./field { Field }
-import ./sound { Point, Waves }
+import ./field { Field, Scratch }
+import ./sound { Point }
 
 // A mesh guards each board, this far from the center of the stage. The lower one is the floor.
 pub const mesh_height = 110.0  // mm
@@ -32,19 +32,37 @@ pub fn Crumb.at_rest(position: Point) -> Crumb { Crumb { position, velocity: Vec
 
 pub fn Crumb.is_on_floor(self) -> Bool { @position.z <= -mesh_height }
 
-// Moves the crumb through one frame. `waves` is only scratch space.
-pub fn Crumb.fly(edit self, field: Field, edit waves: Waves) {
+// Moves the crumb through one frame.
+pub fn Crumb.fly(edit self, field: Field, edit scratch: Scratch) {
   // A crumb that has landed stays where it is.
   claim if (old self).is_on_floor() { identical(self, old self) }
 
+  for _ in 0..steps_per_frame { @step_in(field, edit scratch) }
+}
+
+// Does the same as flying each crumb by itself, in less time.
+pub fn fly_both(edit first: Crumb, edit second: Crumb, field: Field, edit scratch: Scratch) {
+  claim if (old first).is_on_floor() { identical(first, old first) }
+  claim if (old second).is_on_floor() { identical(second, old second) }
+
   for _ in 0..steps_per_frame {
-    if @is_on_floor() { return }
-    @step(field.sample(@position, edit waves).force)
+    if first.is_on_floor() or second.is_on_floor() {
+      first.step_in(field, edit scratch)
+      second.step_in(field, edit scratch)
+    } else {
+      samples = field.sample_both([first.position, second.position], edit scratch)
+      first.step(samples[0].force)
+      second.step(samples[1].force)
+    }
   }
 }
 
+inline fn Crumb.step_in(edit self, field: Field, edit scratch: Scratch) {
+  if not @is_on_floor() { @step(field.sample(@position, edit scratch).force) }
+}
+
 // Takes a step of semi-implicit Euler, which adds no energy of its own to a crumb that's bobbing.
-fn Crumb.step(edit self, force: Vec3<F64>) {
+inline fn Crumb.step(edit self, force: Vec3<F64>) {
   acceleration = force / density - vec3(0.0, 0.0, gravity)
   drag = linear_drag + square_drag * @velocity.length()
   @velocity = (@velocity + acceleration * step_seconds) / (1.0 + drag * step_seconds)

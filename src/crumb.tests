@@ -39,9 +39,9 @@ test "a crumb that's thrown at the upper mesh stops there and drops" {
 test "a crumb that's let go beside a trap swings through it, and no further out than it began" {
   trap = vec3(10.0, -5.0, 20.0)
   field = trap_at(trap)
-  var crumb = Crumb.at_rest(trap + vec3(1.0, 0.0, 0.0)), waves = Waves {}, leftmost = 1.0
+  var crumb = Crumb.at_rest(trap + vec3(1.0, 0.0, 0.0)), scratch = Scratch(), leftmost = 1.0
   for _ in 0..300 {
-    crumb.fly(field, edit waves)
+    crumb.fly(field, edit scratch)
     expect (crumb.position - trap).length() < 1.1
     leftmost = min(leftmost, crumb.position.x - trap.x)
   }
@@ -51,7 +51,7 @@ test "a crumb that's let go beside a trap swings through it, and no further out 
 
 test "a crumb that's far from the only trap falls" {
   field = trap_at(vec3(-40.0, 0.0, 0.0))
-  var crumb = Crumb.at_rest(vec3(40.0, 30.0, 0.0)), waves = Waves {}
-  for _ in 0..250 { crumb.fly(field, edit waves) }
+  var crumb = Crumb.at_rest(vec3(40.0, 30.0, 0.0)), scratch = Scratch()
+  for _ in 0..250 { crumb.fly(field, edit scratch) }
   expect crumb.is_on_floor()
 }

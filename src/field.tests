@@ -8,9 +8,9 @@ const pressure_tolerance = 0.25  // Pa
 const force_tolerance = 10.0     // N/m³
 
 fn sample_of(steps: [Int], point: Point) -> Sample {
-  var phases: Phases = [0; transducer_count], waves = Waves {}
+  var phases: Phases = [0; transducer_count], scratch = Scratch()
   for t, step in steps { phases[t] = Phase(step) }
-  Field(phases).sample(point, edit waves)
+  Field(phases).sample(point, edit scratch)
 }
 
 fn pressure_error(steps: [Int], point: Point) -> F64 {
@@ -29,10 +29,11 @@ test "the pressure at a focus or a trap agrees with the direct sum" (spot: Spot,
 
 // The worst phases for a point would line up the errors of all of its waves.
 test "no choice of phases can add the waves' errors up to the tolerance" (spot: Spot) {
-  var waves = Waves {}, worst = 0.0
-  waves.aim_at(spot.point())
+  var phases: Phases = [0; transducer_count], scratch = Scratch(), worst = 0.0
+  _ = Field(phases).sample(spot.point(), edit scratch)
   for t in 0..transducer_count {
-    wave = vec2(waves.pressure.re[t], waves.pressure.im[t]).to_f64()
+    wave =
+      vec2(scratch.sets[t / width].re[t % width], scratch.sets[t / width].im[t % width]).to_f64()
     worst += (wave - plain.contribution(t, 0, spot.point())).length()
   }
 
@@ -68,10 +69,27 @@ test "a trap pulls toward its center from every side" {
   expect sample_of(plain.focus(trap, 16), trap + offset).force.dot(offset) < -5000.0
 }
 
-test "a sample is exactly the original's" (seed: u64, spot: Spot, is_flung: Bool) {
-  var rng = random.new(seed), phases: Phases = [0; transducer_count], waves = Waves {}
+test "every wave's direction is right" (spot: Spot) {
+  var scratch = Scratch()
+  _ = Field([0; transducer_count]).sample(spot.point(), edit scratch)
+  for t in 0..transducer_count {
+    (along, k) = (scratch.sets[t / width].along, t % width)
+    path = spot.point() - plain.transducer_position(t)
+    expect (vec3(along[0][k], along[1][k], along[2][k]).to_f64() - path / path.length()).length()
+      <= 1e-5
+  }
+}
+
+test "samples are exactly the original's" (seed: u64, spot: Spot, other: Spot, is_flung: Bool) {
+  var rng = random.new(seed), phases: Phases = [0; transducer_count], scratch = Scratch()
   for edit phase in phases { phase = Phase(rng.below(32)) }
-  point = if is_flung { spot.point() * vec3(60.0, 7.0, 1.0) } else { spot.point() }
-  sample = Field(phases).sample(point, edit waves)
-  expect (sample.pressure, sample.force) == original.sample(phases, point)
+  points = [
+    if is_flung { spot.point() * vec3(60.0, 7.0, 1.0) } else { spot.point() },
+    other.point(),
+  ]
+  field = Field(phases)
+  for i, sample in field.sample_both(points, edit scratch) {
+    expect (sample.pressure, sample.force) == original.sample(phases, points[i])
+    expect field.sample(points[i], edit scratch) == sample
+  }
 }

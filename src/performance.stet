@@ -3,8 +3,8 @@
 import ./crumb { Crumb }
 import ./dance { Dance }
 import ./device { Phases }
-import ./field { Field }
-import ./sound { Point, Waves }
+import ./field { Field, Scratch }
+import ./sound { Point }
 
 // A crumb that's further than this from its mark is out of its trap. The next node is a little more
 // than half a wavelength above or below, and a trap's pull has faded at about that far to the side.
@@ -31,7 +31,10 @@ fn Performer.new(start: Point) -> Performer {
   Performer { crumb, fate, miss: 0.0, worst_miss: 0.0 }
 }
 
-fn Performer.play(edit self, frame: Size, mark: Point, field: Field, edit waves: Waves) {
+// Takes note of where a frame has left the crumb.
+fn Performer.finish_frame(edit self, frame: Size, mark: Point, flown: Crumb) {
+  proved require if @crumb.is_on_floor() { identical(flown, @crumb) }
+
   // A fall is dated by the frame in which the crumb lands, and that never changes.
   claim if old @fate is :fell(_, _) {
     @fate == old @fate
@@ -44,7 +47,7 @@ fn Performer.play(edit self, frame: Size, mark: Point, field: Field, edit waves:
     old @fate is :held and (@crumb.position - mark).length() <= trap_radius
   }
 
-  @crumb.fly(field, edit waves)
+  @crumb = flown
   @miss = (@crumb.position - mark).length()
   @worst_miss = max(@worst_miss, @miss)
   @fate = match @fate {
@@ -56,11 +59,38 @@ fn Performer.play(edit self, frame: Size, mark: Point, field: Field, edit waves:
   }
 }
 
+// Plays a frame for a duet, which is two performers, or one that's left over.
+fn play_frame(
+  edit duet: [Performer],
+  frame: Size,
+  marks: [Point],
+  phases: Phases,
+  edit scratch: Scratch,
+) {
+  require 1 <= duet.size <= 2, marks.size >= duet.size
+
+  // The crumbs feel the field of these phases, and no other.
+  claim before Field.sample(felt, _, _) { felt.phases == phases }
+  claim before Field.sample_both(felt, _, _) { felt.phases == phases }
+
+  field = Field(phases)
+  var first = copy duet[0].crumb
+  if duet.size == 1 {
+    first.fly(field, edit scratch)
+  } else {
+    var second = copy duet[1].crumb
+    crumb.fly_both(edit first, edit second, field, edit scratch)
+    duet[1].finish_frame(frame, marks[1], second)
+  }
+
+  duet[0].finish_frame(frame, marks[0], first)
+}
+
 pub type Performance {
   pub readonly dance: Dance,
   pub readonly performers: List<Performer>,  // one for each dancer, in the same order
   pub readonly frames_played: Size = 0,
-  scratch: Waves = Waves {},
+  scratch: Scratch = Scratch(),
 }
   claim @performers.size == @dance.dancers.size
 
@@ -84,13 +114,16 @@ pub fn Performance.next_marks(self) -> List<Point> {
 pub fn Performance.play(edit self, phases: Phases) {
   require not @is_over()
 
-  // The crumbs feel the field of these phases, and no other.
-  claim before Field.sample(felt, _, _) { felt.phases == phases }
-
-  field = Field(phases)
   marks = @next_marks()
   @frames_played += 1
-  for i, mark in marks {
-    @performers[i].play(@frames_played, mark, field, edit @scratch)
+  for first in 0..marks.size by 2 {
+    end = min(first + 2, marks.size)
+    play_frame(
+      edit @performers[first..end],
+      @frames_played,
+      marks[first..end],
+      phases,
+      edit @scratch,
+    )
   }
 }

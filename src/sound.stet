@@ -11,7 +11,7 @@ import hint
 import math { pi, tau }
 import vectors { Vec3 }
 import cpu/simd512
-import ./device { Board, Phasors, per_board, side, transducer_count }
+import ./device { Board, side }
 
 // A position in millimeters from the center of the stage.
 pub type Point = Vec3<F64>
@@ -24,57 +24,6 @@ pub const wavenumber = tau / wavelength                     // radians per mm
 
 const strength = 3400.0    // Pa at 1 mm, which is 3.4 Pa at a meter
 const piston_radius = 4.5  // mm
-
-type Column = [F32; transducer_count]
-
-// What each transducer sends to one point while its phase is zero. These are the propagation terms.
-pub data Waves {
-  pressure: Phasors = Phasors {},  // Pa
-
-  // The unit vector along which each wave travels.
-  along_x: Column = [0.0; transducer_count],
-  along_y: Column = [0.0; transducer_count],
-  along_z: Column = [0.0; transducer_count],
-}
-
-const source_x = column(offset_in_row)
-const source_y = column(offset_of_row)
-const source_z = column(height)
-
-fn column(coordinate: fn(Size) -> F64) -> Column {
-  var values: Column = [0.0; transducer_count]
-  for t in 0..transducer_count { values[t] = F32(coordinate(t)) }
-  values
-}
-
-fn offset(place: Size) -> F64 { (F64(place) - F64(side - 1) / 2.0) * device.pitch }
-fn offset_in_row(t: Size) -> F64 { offset(t % side) }
-fn offset_of_row(t: Size) -> F64 { offset(t % per_board / side) }
-
-fn height(t: Size) -> F64 {
-  if t < per_board { -device.board_height } else { device.board_height }
-}
-
-// Works out the waves at a point between the boards. It fills in place since a Waves is 10 KB.
-pub simd fn Waves.aim_at(edit self, point: Point) {
-  at = point.to_f32()
-  for t in 0..transducer_count {
-    x = at.x - source_x[t]
-    y = at.y - source_y[t]
-    z = at.z - source_z[t]
-    off_axis_squared = x.mul_add(x, y * y)
-    distance = z.mul_add(z, off_axis_squared).sqrt()
-    inverse = 1.0 / distance
-
-    amplitude = F32(strength) * inverse * directivity(off_axis_squared * inverse * inverse)
-    (cos, sin) = cos_sin_of_cycles(distance * F32(1.0 / wavelength))
-    @pressure.re[t] = amplitude * cos
-    @pressure.im[t] = amplitude * sin
-    @along_x[t] = x * inverse
-    @along_y[t] = y * inverse
-    @along_z[t] = z * inverse
-  }
-}
 
 // A vector with a number for each transducer in a row.
 pub type Row = [F32; side]
@@ -132,17 +81,62 @@ pub inline fn Ray.new(span: Span) -> Ray {
   }
 }
 
-// Returns the real and imaginary parts of each wave in Pa, while its transducer's phase is zero.
-pub inline fn Ray.pressure(self) -> (Wide, Wide) {
-  var re: Wide = [0.0; width], im: Wide = [0.0; width]
-  for k in 0..width {
-    twice_amplitude = @twice_peak[k] * directivity(@sin_squared[k])
-    (cos, sin) = cos_sin(@half_angle[k])
-    re[k] = twice_amplitude * sin.mul_add(-sin, 0.5)
-    im[k] = twice_amplitude * (sin * cos)
-  }
+// Each wave in Pa, while its transducer's phase is zero.
+pub data Pressure { re: Wide, im: Wide }
 
-  (re, im)
+// Doubles the half angle, as cos 2a = 2 (1/2 - sin² a) and sin 2a = 2 sin a cos a. The error is
+// about 1e-6.
+pub inline fn Ray.pressure(self) -> Pressure {
+  u = wide_of(
+    k => @sin_squared[k] * F32(wavenumber * wavenumber * piston_radius * piston_radius / 4.0)
+  )
+  squared = wide_of(k => @half_angle[k] * @half_angle[k])
+  directivity = series(directivity_series, u)
+  sinc = series(sinc_series, squared)
+  cos = series(cos_series, squared)
+  twice_amplitude = wide_of(k => @twice_peak[k] * directivity[k])
+  sin = wide_of(k => @half_angle[k] * sinc[k])
+  Pressure {
+    re: wide_of(k => twice_amplitude[k] * sin[k].mul_add(-sin[k], 0.5)),
+    im: wide_of(k => twice_amplitude[k] * (sin[k] * cos[k])),
+  }
+}
+
+// 2 J1(x) / x, in powers of x² / 4, highest first. The first term left out is under 3e-7.
+const directivity_series: [F32; 8] = [
+  -1.0 / 203_212_800.0,
+  1.0 / 3_628_800.0,
+  -1.0 / 86_400.0,
+  1.0 / 2880.0,
+  -1.0 / 144.0,
+  1.0 / 12.0,
+  -1.0 / 2.0,
+  1.0,
+]
+
+// sin(x) / x and cos(x), in powers of x². They take far fewer operations than the library's.
+const sinc_series: [F32; 6] = [
+  -1.0 / 39_916_800.0,
+  1.0 / 362_880.0,
+  -1.0 / 5040.0,
+  1.0 / 120.0,
+  -1.0 / 6.0,
+  1.0,
+]
+
+const cos_series: [F32; 6] = [
+  -1.0 / 3_628_800.0,
+  1.0 / 40_320.0,
+  -1.0 / 720.0,
+  1.0 / 24.0,
+  -1.0 / 2.0,
+  1.0,
+]
+
+inline fn series<n>(factors: [F32; n], x: Wide) -> Wide {
+  var sum = wide_of(_ => factors[0])
+  for i in 1..n { sum = wide_of(k => sum[k].mul_add(x[k], factors[i])) }
+  sum
 }
 
 // What two rows of transducers send to one point while their phases are zero, and the sideways part
@@ -194,7 +188,9 @@ pub simd fn aim(edit terms: [BoardTerms], board: Board, sights: [Sight], indexes
   for i, index in indexes {
     next = indexes[min(i + 1, indexes.size - 1)]
     for pair in 0..row_pairs {
-      (terms[index][pair].re, terms[index][pair].im) = ray.pressure()
+      pressure = ray.pressure()
+      terms[index][pair].re = pressure.re
+      terms[index][pair].im = pressure.im
 
       ray = Ray(span)
       (soon, soon_pair) = run_on(pair + 1, index, next)
@@ -218,43 +214,4 @@ inline fn point_along(edit terms: Terms, sight: Sight, pair: Size, span: Span) {
 
   terms.along_x = wide_of(k => sight.x[k % side] * span.inverse[k])
   terms.along_y = wide_of(k => sight.y[2 * pair + k / side] * span.inverse[k])
-}
-
-// Returns 2 J1(ka sin θ) / (ka sin θ) by its power series. The first term left out is under 3e-7.
-inline fn directivity(sin_squared: F32) -> F32 {
-  u = sin_squared * F32(wavenumber * wavenumber * piston_radius * piston_radius / 4.0)
-  u
-    .mul_add(-1.0 / 203_212_800.0, 1.0 / 3_628_800.0)
-    .mul_add(u, -1.0 / 86_400.0)
-    .mul_add(u, 1.0 / 2880.0)
-    .mul_add(u, -1.0 / 144.0)
-    .mul_add(u, 1.0 / 12.0)
-    .mul_add(u, -1.0 / 2.0)
-    .mul_add(u, 1.0)
-}
-
-inline fn cos_sin_of_cycles(cycles: F32) -> (F32, F32) {
-  (cos, sin) = cos_sin((cycles - cycles.round_half_even()) * F32(pi))
-  twice_sin = sin + sin
-  (twice_sin.mul_add(-sin, 1.0), twice_sin * cos)
-}
-
-// Sums the series for an angle within a quarter cycle of zero. The error is about 1e-6.
-inline fn cos_sin(angle: F32) -> (F32, F32) {
-  u = angle * angle
-  sin = angle
-    * u
-      .mul_add(-1.0 / 39_916_800.0, 1.0 / 362_880.0)
-      .mul_add(u, -1.0 / 5040.0)
-      .mul_add(u, 1.0 / 120.0)
-      .mul_add(u, -1.0 / 6.0)
-      .mul_add(u, 1.0)
-  cos = u
-    .mul_add(-1.0 / 3_628_800.0, 1.0 / 40_320.0)
-    .mul_add(u, -1.0 / 720.0)
-    .mul_add(u, 1.0 / 24.0)
-    .mul_add(u, -1.0 / 2.0)
-    .mul_add(u, 1.0)
-
-  (cos, sin)
 }
