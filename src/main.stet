@@ -1,8 +1,10 @@
 // The command line. README.md describes it.
 import cli
 import io
+import parallel
 import system
 import ./dance
+import ./device { Phases }
 import ./performance { Performance }
 import ./recording { Damage, Reader, Writer }
 import ./report
@@ -40,32 +42,48 @@ fn perform(file: cli.File, options: PerformOptions) -> Performance {
   }
 
   var performance = Performance(choreography)
-  with_trace(options.trace, watch => {
-    with_output(options.save, save => play_live(edit performance, save, watch))
+  with_trace(options.trace, add_trace => {
+    with_output(
+      options.save,
+      save => play_live(edit performance, options.trace is not none, save, add_trace),
+    )
   })
 
   performance
 }
 
+// The solver works a batch ahead on this core, while the others fly the crumbs.
 fn play_live(
   edit performance: Performance,
+  is_traced: Bool,
   save: fn([u8]) fails io.Error,
-  watch: fn(Performance) fails Failure,
+  add_trace: fn([u8]) fails Failure,
 ) {
   // What's played is what's saved: the same phases, once each.
   claim before Performance.play(_, played) {
-    last Writer.add_frame(_, saved, _) returned _ and saved == played
+    last Writer.add_frames(_, saved, _) returned _ and saved == played
   }
 
-  claim if succeeds { Performance.play.calls.size == Writer.add_frame.calls.size }
+  claim if succeeds { Performance.play.calls.size == Writer.add_frames.calls.size }
 
-  var solver = Solver(performance.performers.size)
-  var writer = Writer.begin(performance.dance, save)
+  choreography = performance.dance
+  var solver = Solver(performance.performers.size), writer = Writer.begin(choreography.value, save)
+  var frames = List<Phases>(), next_frames = List<Phases>(), rows = List<u8>()
+  solver.solve_batch(choreography.value, 0, performance.batch_after(0), edit frames)
   while not performance.is_over() {
-    phases = solver.solve(performance.next_marks())
-    writer.add_frame(phases, save)
-    performance.play(phases)
-    watch(performance)
+    writer.add_frames(frames, save)
+    solved = performance.frames_played + frames.size
+    count = performance.batch_after(solved)
+    _ = parallel.both_complete(
+      () => solver.solve_batch(choreography.value, solved, count, edit next_frames),
+      () => {
+        performance.play(frames)
+        if is_traced { report.trace_rows(performance, edit rows) }
+      },
+    )
+
+    add_trace(rows)
+    swap(edit frames, edit next_frames)
   }
 
   writer.finish(save)
@@ -75,8 +93,8 @@ fn replay(file: cli.File, options: ReplayOptions) -> Performance {
   refuse_overlap(file, options.trace)
 
   var finished: Performance? = none
-  with_trace(options.trace, watch => {
-    finished = play_saved(io.reader(file.path()), watch) catch e {
+  with_trace(options.trace, add_trace => {
+    finished = play_saved(io.reader(file.path()), options.trace is not none, add_trace) catch e {
       fail match e {
         Damage(damage) => Failure.bad_input("{file.text()}: {damage.message}")
         io.Error(error) => Failure.bad_input(error.unquoted())
@@ -88,36 +106,43 @@ fn replay(file: cli.File, options: ReplayOptions) -> Performance {
   finished else panic("with_trace didn't run the replay")
 }
 
-fn play_saved(take input: io.Reader, watch: fn(Performance) fails Failure) -> Performance {
+fn play_saved(
+  take input: io.Reader,
+  is_traced: Bool,
+  add_trace: fn([u8]) fails Failure,
+) -> Performance {
   // A replay plays the phases that it reads, and only succeeds if the checksum was right.
   claim before Performance.play(_, played) {
-    last Reader.next_frame returned read and read == played
+    last Reader.next_frames returned read and read == played
   }
 
-  claim if succeeds { Performance.play.calls.size == Reader.next_frame.calls.size }
+  claim if succeeds { Performance.play.calls.size == Reader.next_frames.calls.size }
   claim if succeeds { Reader.finish returned _ }
 
   var (reader, choreography) = Reader.begin(input)
-  var performance = Performance(choreography)
+  var performance = Performance(choreography), rows = List<u8>()
   while not performance.is_over() {
-    performance.play(reader.next_frame())
-    watch(performance)
+    performance.play(reader.next_frames(performance.batch_after(performance.frames_played)))
+    if is_traced {
+      report.trace_rows(performance, edit rows)
+      add_trace(rows)
+    }
   }
 
   reader.finish()
   performance
 }
 
-// Gives `play` a function to call after each frame, which adds to the trace if there is one.
-fn with_trace(file: cli.File?, play: fn(fn(Performance) fails Failure) fails Failure) {
+// Gives `play` a function that adds rows to the trace, if there is one.
+fn with_trace(file: cli.File?, play: fn(fn([u8]) fails Failure) fails Failure) {
   if file is none {
     return play(_ => {})
   }
 
   with_output(file, add => {
     add(report.trace_header)
-    play(performance => {
-      add(report.trace_rows(performance)) catch e { fail Failure.lost_output(e.unquoted()) }
+    play(rows => {
+      add(rows) catch e { fail Failure.lost_output(e.unquoted()) }
     })
   })
 }

@@ -1,7 +1,8 @@
 // A dance as it really goes: plays frames of phases, and keeps track of what becomes of each crumb.
 // It knows nothing of the solver, so a live run and a replay can differ only if their phases do.
+import parallel
 import ./crumb { Crumb }
-import ./dance { Dance }
+import ./dance { Dance, Dancer }
 import ./device { Phases }
 import ./field { Field, Scratch }
 import ./sound { Point }
@@ -86,44 +87,104 @@ fn play_frame(
   duet[0].finish_frame(frame, marks[0], first)
 }
 
+// A crumb as it was after one frame.
+pub data Pose { position: Point, miss: F64, fate: Fate }
+
+// Plays frames for a duet, and fills in each one's poses. `played` frames have gone before them.
+fn play_duet(
+  edit duet: [Performer],
+  dancers: [Dancer],
+  played: Size,
+  frames: [Phases],
+  edit poses: [Pose],
+) {
+  require 1 <= duet.size <= 2, dancers.size == duet.size, poses.size == duet.size * frames.size
+
+  var marks = List.filled(poses.size, Point.zero())
+  for i, dancer in dancers {
+    dancer.route.fill_marks(played + 1, edit marks.chunk(i, frames.size))
+  }
+
+  // Other cores are playing the neighboring duets, so this works on a copy that shares no cache
+  // line.
+  var own = [duet[0], duet[duet.size - 1]], scratch = Scratch()
+  for n, phases in frames {
+    frame_marks = [marks[n], marks[marks.size - frames.size + n]]
+    play_frame(edit own[..duet.size], played + n + 1, frame_marks, phases, edit scratch)
+    for i in 0..duet.size {
+      poses[i * frames.size + n] = Pose {
+        position: own[i].crumb.position,
+        miss: own[i].miss,
+        fate: own[i].fate,
+      }
+    }
+  }
+
+  for i in 0..duet.size { duet[i] = own[i] }
+}
+
+// A batch has about this many poses. That's a millisecond or two of work, which is enough to make
+// up for waking the other cores, and it keeps the buffers small.
+const batch_poses = 2048
+const max_batch_frames = 256
+
 pub type Performance {
-  pub readonly dance: Dance,
+  pub readonly dance: Frozen<Dance>,
   pub readonly performers: List<Performer>,  // one for each dancer, in the same order
   pub readonly frames_played: Size = 0,
-  scratch: Scratch = Scratch(),
+
+  // The number of frames in the latest batch, and each performer's pose after each of them.
+  pub readonly latest_frames: Size = 0,
+  poses: List<Pose> = [],
 }
   claim @performers.size == @dance.dancers.size
 
 // Each crumb begins at rest on its first mark.
 pub fn Performance.new(take dance: Dance) -> Performance {
   performers = dance.marks(0).map(mark => Performer(mark))
-  Performance { dance, performers }
+  Performance { dance: Frozen.of(dance), performers }
 }
 
 pub fn Performance.is_over(self) -> Bool { @frames_played >= @dance.frames }
 
 pub fn Performance.is_flawless(self) -> Bool { @performers.all(each => each.fate is :held) }
 
-// Returns where the next frame's traps should be.
-pub fn Performance.next_marks(self) -> List<Point> {
-  require not @is_over()
+// Returns how many frames are best played together after the first `played`. It's 0 at the end.
+pub fn Performance.batch_after(self, played: Size) -> Size {
+  require played <= @dance.frames
 
-  @dance.marks(@frames_played + 1)
+  best = (batch_poses / max(@performers.size, 1)).clamp(1, max_batch_frames)
+  min(best, @dance.frames - played)
 }
 
-pub fn Performance.play(edit self, phases: Phases) {
-  require not @is_over()
+// Plays a batch of frames. Crumbs don't affect each other, so each duet can have a core to itself.
+pub fn Performance.play(edit self, frames: [Phases]) {
+  require 1 <= frames.size <= @dance.frames - @frames_played
 
-  marks = @next_marks()
-  @frames_played += 1
-  for first in 0..marks.size by 2 {
-    end = min(first + 2, marks.size)
-    play_frame(
-      edit @performers[first..end],
-      @frames_played,
-      marks[first..end],
-      phases,
-      edit @scratch,
+  pose_count = @performers.size * frames.size
+  @poses.truncate(pose_count)
+  @poses.grow_to(pose_count, Pose { position: Point.zero(), miss: 0.0, fate: :held })
+
+  (dancers, played) = (@dance.dancers[..], @frames_played)
+  edit performers = @performers[..]
+  edit poses = @poses[..]
+  parallel.each_index(dancers.size.ceil_div(2), duet => {
+    play_duet(
+      edit performers.chunk_up_to(duet, 2),
+      dancers.chunk_up_to(duet, 2),
+      played,
+      frames,
+      edit poses.chunk_up_to(duet, 2 * frames.size),
     )
-  }
+  })
+
+  @frames_played += frames.size
+  @latest_frames = frames.size
+}
+
+// Returns a performer's pose after one of the latest batch's frames, counting from 0.
+pub fn Performance.pose(self, performer: Size, frame: Size) -> Pose {
+  require performer < @performers.size, frame < @latest_frames
+
+  @poses[performer * @latest_frames + frame]
 }

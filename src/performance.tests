@@ -1,10 +1,15 @@
 import ./original
 import ./solver { Solver }
 
+fn solved(choreography: Dance) -> List<Phases> {
+  var solver = Solver(choreography.dancers.size), frames = List<Phases>()
+  solver.solve_batch(choreography, 0, choreography.frames, edit frames)
+  frames
+}
+
 fn fates_of(choreography: Str) -> List<Fate> {
   var performance = Performance(dance.parse(choreography))
-  var solver = Solver(performance.performers.size)
-  while not performance.is_over() { performance.play(solver.solve(performance.next_marks())) }
+  performance.play(solved(performance.dance.value))
 
   fates = performance.performers.map(performer => performer.fate)
   expect performance.is_flawless() == fates.all(fate => fate == :held)
@@ -42,7 +47,7 @@ test "crumbs follow the phases that are played, and not the choreography" {
   var performance = Performance(dance.parse("dancer A at 40 0 0\nhold 250ms"))
   var solver = Solver(1)
   elsewhere = solver.solve([Point { x: -40.0, y: 30.0, z: 0.0 }])
-  while not performance.is_over() { performance.play(elsewhere) }
+  while not performance.is_over() { performance.play([elsewhere]) }
   expect performance.performers[0].fate is :fell(_, _)
 }
 
@@ -55,16 +60,25 @@ test "crumbs fly exactly as in the original, while they hold, drop and lie on th
     dancer C at 50 0 20
     """))
 
-  var solver = Solver(3)
+  // However the frames are cut into batches, each pose is the one for its own frame.
+  batch = each(1, 7, 90)
+  frames = solved(performance.dance.value)
   var models = performance.dance.marks(0).map(position => original.Crumb { position })
-  while not performance.is_over() {
-    phases = solver.solve(performance.next_marks())
-    performance.play(phases)
-    for i, edit model in models {
-      model.fly(phases)
-      expect performance.performers[i].crumb.position == model.position
+  for some_frames in frames.chunks(batch) {
+    played = performance.frames_played
+    performance.play(some_frames)
+    for n, phases in some_frames {
+      marks = performance.dance.marks(played + n + 1)
+      for i, edit model in models {
+        model.fly(phases)
+        expect performance.pose(i, n).position == model.position
+        expect performance.pose(i, n).miss == (model.position - marks[i]).length()
+      }
     }
   }
+
+  expect performance.performers.map(each => each.crumb.position)
+    == models.map(model => model.position)
 
   expect performance.performers[1].fate is :fell(_, _)
 }

@@ -6,7 +6,8 @@
 //   512 bytes for each frame, one phase for each transducer in device.stet's order
 //   4 bytes   the CRC-32 of all that comes before, lowest byte first
 //
-// It's written and read a frame at a time, so a long one needs no more memory than a short one.
+// It's written and read a few frames at a time, so a long one needs no more memory than a short
+// one.
 import crc
 import io
 import ./dance { Dance }
@@ -56,8 +57,8 @@ pub fn Writer.begin<E>(choreography: Dance, add: fn([u8]) fails E) -> Writer {
   writer
 }
 
-pub fn Writer.add_frame<E>(edit self, phases: Phases, add: fn([u8]) fails E) {
-  @write(encode_frame(phases), add)
+pub fn Writer.add_frames<E>(edit self, frames: [Phases], add: fn([u8]) fails E) {
+  for phases in frames { @write(encode_frame(phases), add) }
 }
 
 pub fn Writer.finish<E>(take self, add: fn([u8]) fails E) { add(@checksum.le_bytes()) }
@@ -81,8 +82,16 @@ pub fn Reader.begin(take input: io.Reader) -> (Reader, Dance) {
   (reader, choreography)
 }
 
-pub fn Reader.next_frame(edit self) -> Phases {
-  decode_frame(@read(transducer_count)) else fail Damage.bad_phase
+pub fn Reader.next_frames(edit self, count: Size) -> List<Phases> {
+  claim if succeeds { result.size == count }
+
+  var frames = List<Phases>()
+  frames.reserve(count)
+  for _ in 0..count {
+    frames.push(decode_frame(@read(transducer_count)) else fail Damage.bad_phase)
+  }
+
+  frames
 }
 
 pub fn Reader.finish(edit self) {

@@ -17,7 +17,7 @@ fn frames_from(seed: u64) -> List<Phases> {
 fn written(frames: [Phases]) -> List<u8> {
   var bytes = List<u8>()
   var writer = Writer.begin(dance.parse(two_frames), part => bytes.extend(part))
-  for frame in frames { writer.add_frame(frame, part => bytes.extend(part)) }
+  writer.add_frames(frames, part => bytes.extend(part))
   writer.finish(part => bytes.extend(part))
   bytes
 }
@@ -25,8 +25,7 @@ fn written(frames: [Phases]) -> List<u8> {
 fn read_back(bytes: [u8]) -> (Text, List<Phases>) {
   Fs.files["saved"] = bytes
   var (reader, choreography) = Reader.begin(io.reader("saved"))
-  var frames = List<Phases>()
-  for _ in 0..choreography.frames { frames.push(reader.next_frame()) }
+  frames = reader.next_frames(choreography.frames)
   reader.finish()
   (choreography.source, frames)
 }

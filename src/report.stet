@@ -34,18 +34,20 @@ fn details(performer: Performer) -> Text {
 
 pub const trace_header = "seconds,dancer,x,y,z,miss,state\n"
 
-// Returns a line of CSV for each crumb, as of the latest frame. No name needs quoting.
-pub fn trace_rows(performance: Performance) -> Text {
-  var rows = ""
-  time = seconds(performance.frames_played)
-  for i, performer in performance.performers {
-    rows.add("{time},{performance.dance.dancers[i].name}")
-    at = performer.crumb.position
-    for length in [at.x, at.y, at.z, performer.miss] { rows.add(",{length.to_fixed(4)}") }
-    rows.add(",{verdict(performer.fate)}\n")
+// Replaces `rows` with a line of CSV for each crumb in each frame of the latest batch. No name
+// needs quoting.
+pub fn trace_rows(performance: Performance, edit rows: List<u8>) {
+  rows.clear()
+  for frame in 0..performance.latest_frames {
+    time = seconds(performance.frames_played - performance.latest_frames + frame + 1)
+    for i, dancer in performance.dance.dancers {
+      pose = performance.pose(i, frame)
+      rows.extend("{time},{dancer.name}")
+      at = pose.position
+      for length in [at.x, at.y, at.z, pose.miss] { rows.extend(",{length.to_fixed(4)}") }
+      rows.extend(",{verdict(pose.fate)}\n")
+    }
   }
-
-  rows
 }
 
 fn seconds(frames: Size) -> Text { (F64(frames) / F64(device.frames_per_second)).to_fixed(3) }

@@ -1,6 +1,7 @@
 // The route that a dancer is meant to follow, as a mark for each frame.
 import math { pi }
-import vectors { Vec2, Vec3, vec2 }
+import vectors { Vec2, Vec3, vec2, vec3 }
+import cpu/simd512
 import ./sound { Point }
 
 // Marks have to be this close to the center, in mm. That's over the boards and clear of the meshes.
@@ -46,12 +47,52 @@ pub fn Route.add(edit self, move: Move, frames: Length) {
 // end.
 pub fn Route.mark(self, frame: Size) -> Point {
   if frame >= @frames { return @end }
-  current = @legs[@legs.partition_point(leg => leg.first_frame <= frame) - 1]
+  current = @leg_at(frame)
   current.move.mark(current.from, F64(frame - current.first_frame) / F64(current.frames))
 }
 
+fn Route.leg_at(self, frame: Size) -> Leg {
+  @legs[@legs.partition_point(leg => leg.first_frame <= frame) - 1]
+}
+
+// Gives the same marks as `mark` does for `first` and the frames after it, in less time.
+pub fn Route.fill_marks(self, first: Size, edit marks: [Point]) {
+  var done: Size = 0
+  while done < marks.size and first + done < @frames {
+    leg = @leg_at(first + done)
+    elapsed = first + done - leg.first_frame
+    end = min(marks.size, done + leg.frames - elapsed)
+    leg.fill_marks(elapsed, edit marks[done..end])
+    done = end
+  }
+
+  marks[done..].fill(@end)
+}
+
+// A circle's sines and cosines are worked out for this many frames at once.
+const lanes = 8
+
+simd fn Leg.fill_marks(self, elapsed: Size, edit marks: [Point]) {
+  simd512.enable()
+  :circle(turn) = @move else {
+    for i, edit mark in marks { mark = @move.mark(@from, F64(elapsed + i) / F64(@frames)) }
+    return
+  }
+
+  for start in 0..marks.size by lanes {
+    var shares = [0.0; lanes], xs = [0.0; lanes], ys = [0.0; lanes], zs = [0.0; lanes]
+    for k in 0..lanes { shares[k] = F64(elapsed + start + k) }
+    for k in 0..lanes {
+      mark = turn.mark(@from, eased(shares[k] / F64(@frames)))
+      (xs[k], ys[k], zs[k]) = (mark.x, mark.y, mark.z)
+    }
+
+    for k in 0..min(lanes, marks.size - start) { marks[start + k] = vec3(xs[k], ys[k], zs[k]) }
+  }
+}
+
 // `progress` is the share of the move's time that has passed, from 0 to 1.
-fn Move.mark(self, from: Point, progress: F64) -> Point {
+inline fn Move.mark(self, from: Point, progress: F64) -> Point {
   match self {
     :hold => from
     :glide(to) => from.mix(to, eased(progress))
@@ -63,7 +104,7 @@ fn Move.mark(self, from: Point, progress: F64) -> Point {
 // The curve of least jerk, whose speed and acceleration are both zero at each end.
 fn eased(t: F64) -> F64 { t * t * t * (10.0 + t * (6.0 * t - 15.0)) }
 
-fn Turn.mark(self, from: Point, share: F64) -> Point {
+inline fn Turn.mark(self, from: Point, share: F64) -> Point {
   angle = @radians * share
   arm = (from.xy() - @axis).rotate(vec2(angle.cos(), angle.sin()))
   Vec3.of(@axis + arm, from.z + @rise * share)

@@ -1,4 +1,4 @@
-import vectors { vec3 }
+import random
 
 fn is_at(mark: Point, x: F64, y: F64, z: F64) -> Bool { (mark - vec3(x, y, z)).length() < 1e-9 }
 
@@ -67,4 +67,23 @@ test "a route whose frames can't be counted is refused" {
   var route = Route(vec3(0.0, 0.0, 0.0))
   route.add(:hold, 1 << 56)
   expect route.add(:hold, 1) fails :too_long
+}
+
+test "a run of marks is exactly those of each frame" (seed: u64, first: u8, count: u8) {
+  var rng = random.new(seed), route = Route(vec3(10.0, -3.0, 1.0))
+  for _ in 0..rng.below(16) {
+    to = vec3(rng.float(), rng.float(), rng.float()) * 5.0
+    move: Move = match rng.below(4) {
+      0 => :hold
+      1 => :glide(to)
+      2 => :dash(to)
+      else => circle(0.0, 0.0, (rng.float() - 0.5) * F64(10).powi(rng.below(13)), rise: to.z)
+    }
+
+    route.add(move, 1 + rng.below(40))
+  }
+
+  var marks = List.filled(count, vec3(0.0, 0.0, 0.0))
+  route.fill_marks(first, edit marks)
+  expect marks == List.filled_by(count, i => route.mark(first + i))
 }

@@ -9,6 +9,7 @@ import hint
 import math { pi }
 import vectors { Vec2, Vec3, vec2 }
 import cpu/simd512
+import ./dance { Dance }
 import ./device { Board, Phases, Phasors, per_board, side }
 import ./sound { BoardTerms, Point, Row, Sight, Terms, row_pairs }
 
@@ -148,6 +149,32 @@ pub simd fn Solver.solve(edit self, marks: [Point]) -> Phases {
   @has_run = true
   device.round_phases(scratch.drive)
 }
+
+// Replaces `frames` with the phases for the next `count` frames of a dance, which follow the first
+// `solved`.
+pub fn Solver.solve_batch(
+  edit self,
+  dance: Dance,
+  solved: Size,
+  count: Size,
+  edit frames: List<Phases>,
+) {
+  frames.clear()
+  frames.reserve(count)
+  var runs = List.filled(dance.dancers.size, [Point.zero(); run_frames])
+  var marks = List.filled(dance.dancers.size, Point.zero())
+  for n in 0..count {
+    for i, edit run in runs {
+      if n % run_frames == 0 { dance.dancers[i].route.fill_marks(solved + n + 1, edit run) }
+      marks[i] = run[n % run_frames]
+    }
+
+    frames.push(@solve(marks))
+  }
+}
+
+// Marks are worked out this many frames ahead.
+const run_frames = 32
 
 // This many rows of transducers are summed over all the traps while they stay in registers.
 const block = 4

@@ -1,5 +1,6 @@
 import random
 import vectors { vec3 }
+import ./dance
 import ./original
 import ./plain { Spot }
 
@@ -90,4 +91,21 @@ test "a few marks get exactly the original's phases" (count: FewTraps, seed: u64
 test "many marks get exactly the original's phases" {
   set_time_limit(120s)
   expect_original_answers(each(7, 8, 9, 17), 1)
+}
+
+test "batches of any size have the phases for each frame's marks" {
+  choreography = dance.parse("""
+    dancer A at 0 30 0
+      circle 20 around 0 0 in 45ms
+    dancer B at -30 -20 0
+      hold 9ms
+      glide to -28 -20 1 in 70ms
+    """)
+
+  var solver = Solver(2), model = Solver(2), frames = List<Phases>(), solved = 0
+  for count in [1, 40, 0, 33, 5] {
+    solver.solve_batch(choreography, solved, count, edit frames)
+    expect frames == List.filled_by(count, n => model.solve(choreography.marks(solved + n + 1)))
+    solved += count
+  }
 }
