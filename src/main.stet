@@ -75,11 +75,11 @@ fn play_live(
     solved = performance.frames_played + frames.size
     count = performance.batch_after(solved)
     _ = parallel.both_complete(
-      () => solver.solve_batch(choreography.value, solved, count, edit next_frames),
       () => {
         performance.play(frames)
         if is_traced { report.trace_rows(performance, edit rows) }
       },
+      () => solver.solve_batch(choreography.value, solved, count, edit next_frames),
     )
 
     add_trace(rows)

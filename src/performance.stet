@@ -90,43 +90,51 @@ fn play_frame(
 // A crumb as it was after one frame.
 pub data Pose { position: Point, miss: F64, fate: Fate }
 
-// Plays frames for a duet, and fills in each one's poses. `played` frames have gone before them.
-fn play_duet(
-  edit duet: [Performer],
-  dancers: [Dancer],
-  played: Size,
-  frames: [Phases],
-  edit poses: [Pose],
-) {
-  require 1 <= duet.size <= 2, dancers.size == duet.size, poses.size == duet.size * frames.size
+// Two performers, or one that's left over, on their way through a batch of frames.
+type Duet {
+  first: Size,  // the index of its first performer
+  performers: List<Performer>,
+  frames_done: Size = 0,
+  poses: List<Pose> = [],  // for each of those frames, and then each performer
+} where 1 <= performers.size <= 2
 
-  var marks = List.filled(poses.size, Point.zero())
-  for i, dancer in dancers {
-    dancer.route.fill_marks(played + 1, edit marks.chunk(i, frames.size))
+// A duet gives up its core after this many frames, so that duets finish a batch at about the same
+// time, however many cores they have to share.
+const turn_frames = 16
+
+// Makes room for the poses now, since memory that grows on many cores is slow to be reused.
+fn Duet.ready_for(take self, frame_count: Size) -> Duet {
+  @frames_done = 0
+  @poses.clear()
+  @poses.reserve(@performers.size * frame_count)
+  self
+}
+
+// Plays the next few frames of a batch. `played` frames came before the batch.
+fn Duet.take_turn(edit self, dancers: [Dancer], played: Size, batch: [Phases]) {
+  frames = batch[@frames_done..].first_items(turn_frames)
+  first_frame = played + @frames_done + 1
+  var marks = [[Point.zero(); turn_frames]; 2], scratch = Scratch()
+  for i in 0..@performers.size {
+    dancers[@first + i].route.fill_marks(first_frame, edit marks[i])
   }
 
-  // Other cores are playing the neighboring duets, so this works on a copy that shares no cache
-  // line.
-  var own = [duet[0], duet[duet.size - 1]], scratch = Scratch()
   for n, phases in frames {
-    frame_marks = [marks[n], marks[marks.size - frames.size + n]]
-    play_frame(edit own[..duet.size], played + n + 1, frame_marks, phases, edit scratch)
-    for i in 0..duet.size {
-      poses[i * frames.size + n] = Pose {
-        position: own[i].crumb.position,
-        miss: own[i].miss,
-        fate: own[i].fate,
-      }
+    play_frame(edit @performers, first_frame + n, [marks[0][n], marks[1][n]], phases, edit scratch)
+    for each in @performers {
+      @poses.push(Pose { position: each.crumb.position, miss: each.miss, fate: each.fate })
     }
   }
 
-  for i in 0..duet.size { duet[i] = own[i] }
+  @frames_done += frames.size
 }
+
+type Agenda { waiting: Deque<Duet>, finished: List<Duet> = [] }
 
 // A batch has about this many poses. That's a millisecond or two of work, which is enough to make
 // up for waking the other cores, and it keeps the buffers small.
-const batch_poses = 2048
-const max_batch_frames = 256
+const batch_poses = 1024
+const max_batch_frames = 128
 
 pub type Performance {
   pub readonly dance: Frozen<Dance>,
@@ -135,14 +143,18 @@ pub type Performance {
 
   // The number of frames in the latest batch, and each performer's pose after each of them.
   pub readonly latest_frames: Size = 0,
-  poses: List<Pose> = [],
+  duets: List<Duet>,
 }
   claim @performers.size == @dance.dancers.size
 
 // Each crumb begins at rest on its first mark.
 pub fn Performance.new(take dance: Dance) -> Performance {
   performers = dance.marks(0).map(mark => Performer(mark))
-  Performance { dance: Frozen.of(dance), performers }
+  duets = List.filled_by(performers.size.ceil_div(2), n => {
+    Duet { first: 2 * n, performers: copy performers.chunk_up_to(n, 2) }
+  })
+
+  Performance { dance: Frozen.of(dance), performers, duets }
 }
 
 pub fn Performance.is_over(self) -> Bool { @frames_played >= @dance.frames }
@@ -161,22 +173,32 @@ pub fn Performance.batch_after(self, played: Size) -> Size {
 pub fn Performance.play(edit self, frames: [Phases]) {
   require 1 <= frames.size <= @dance.frames - @frames_played
 
-  pose_count = @performers.size * frames.size
-  @poses.truncate(pose_count)
-  @poses.grow_to(pose_count, Pose { position: Point.zero(), miss: 0.0, fate: :held })
+  var waiting = Deque<Duet>()
+  for duet in take replace(edit @duets, []) { waiting.push_back(duet.ready_for(frames.size)) }
 
   (dancers, played) = (@dance.dancers[..], @frames_played)
-  edit performers = @performers[..]
-  edit poses = @poses[..]
-  parallel.each_index(dancers.size.ceil_div(2), duet => {
-    play_duet(
-      edit performers.chunk_up_to(duet, 2),
-      dancers.chunk_up_to(duet, 2),
-      played,
-      frames,
-      edit poses.chunk_up_to(duet, 2 * frames.size),
-    )
-  })
+  var agenda = parallel.work_through(
+    Agenda { waiting },
+    at_once: max(dancers.size, 1),
+    next: (edit agenda) => agenda.waiting.pop_front(),
+    run: (take duet) => {
+      duet.take_turn(dancers, played, frames)
+      duet
+    },
+    finish: (edit agenda, take duet) => {
+      if duet.frames_done < frames.size {
+        agenda.waiting.push_back(duet)
+      } else {
+        agenda.finished.push(duet)
+      }
+    },
+  )
+
+  @duets = take agenda.finished
+  @duets.sort_by(duet => duet.first)
+  for duet in @duets {
+    for i, performer in duet.performers { @performers[duet.first + i] = performer }
+  }
 
   @frames_played += frames.size
   @latest_frames = frames.size
@@ -186,5 +208,6 @@ pub fn Performance.play(edit self, frames: [Phases]) {
 pub fn Performance.pose(self, performer: Size, frame: Size) -> Pose {
   require performer < @performers.size, frame < @latest_frames
 
-  @poses[performer * @latest_frames + frame]
+  duet = @duets[performer / 2]
+  duet.poses[frame * duet.performers.size + performer % 2]
 }
