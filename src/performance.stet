@@ -100,7 +100,7 @@ type Duet {
 
 // A duet gives up its core after this many frames, so that duets finish a batch at about the same
 // time, however many cores they have to share.
-const turn_frames = 16
+const turn_frames = 32
 
 // Makes room for the poses now, since memory that grows on many cores is slow to be reused.
 fn Duet.ready_for(take self, frame_count: Size) -> Duet {
@@ -133,8 +133,8 @@ type Agenda { waiting: Deque<Duet>, finished: List<Duet> = [] }
 
 // A batch has about this many poses. That's a millisecond or two of work, which is enough to make
 // up for waking the other cores, and it keeps the buffers small.
-const batch_poses = 1024
-const max_batch_frames = 128
+const batch_poses = 2048
+const max_batch_frames = 256
 
 pub type Performance {
   pub readonly dance: Frozen<Dance>,

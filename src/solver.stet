@@ -134,8 +134,10 @@ pub simd fn Solver.solve(edit self, marks: [Point]) -> Phases {
     for turn in 0..2 {
       board = (round + turn) % 2
       if round == 0 { sound.aim(edit @terms[board], board, @sights, @moved) }
-      send_back(@banks, @terms[board], board, edit scratch.drive)
-      send_forward(edit scratch, @terms[board], board, edit @banks)
+      edit re = scratch.drive.re.chunk(board, per_board)
+      edit im = scratch.drive.im.chunk(board, per_board)
+      send_back(@banks, @terms[board], board, edit re, edit im)
+      send_forward(re, im, @terms[board], board, edit scratch.heard, edit @banks)
     }
 
     for number, bank in @banks {
@@ -178,22 +180,34 @@ const run_frames = 32
 
 // This many rows of transducers are summed over all the traps while they stay in registers.
 const block = 4
+const block_size = block * side
 
 type Block { re: [Row; block] = [[0.0; side]; block], im: [Row; block] = [[0.0; side]; block] }
 
 // Drives each of a board's transducers with the sum of what the traps ask of it.
 //
 // This and the other big loops aren't inlined, since their copies would overflow the processor's
-// cache of decoded instructions.
-simd fn send_back(banks: [Bank], terms: [BoardTerms], board: Board, edit drive: Phasors) {
+// cache of decoded instructions. They take their length from the board's drive, `re` and `im`,
+// because with a constant they'd be unrolled into half a megabyte of code that's no faster.
+simd fn send_back(
+  banks: [Bank],
+  terms: [BoardTerms],
+  board: Board,
+  edit re: [F32],
+  edit im: [F32],
+) {
+  require block_size <= re.size <= per_board, im.size == re.size
+
   hint.no_inline()
   simd512.enable()
   var last = Block {}
-  for first in 0..side by block {
+  blocks = re.size / block_size
+  for number in 0..blocks {
+    first = number * block
     var sums = Block {}
     for share in 0..block {
       // The divider only works alongside the sums if its work is spread out among them.
-      if first > 0 { last.drive_row(share, board, first - block, edit drive) }
+      if first > 0 { last.drive_row(share, first - block, edit re, edit im) }
       for trap in share * terms.size / block..(share + 1) * terms.size / block {
         sums.add(banks[trap / bank_size].beams[board], trap % bank_size, terms[trap], first)
       }
@@ -202,7 +216,7 @@ simd fn send_back(banks: [Bank], terms: [BoardTerms], board: Board, edit drive: 
     last = sums
   }
 
-  for row in 0..block { last.drive_row(row, board, side - block, edit drive) }
+  for row in 0..block { last.drive_row(row, (blocks - 1) * block, edit re, edit im) }
 }
 
 // Adds asked × (1 + i tilt·n) × conj(wave) for one trap, to the block that begins at row `first`.
@@ -210,7 +224,7 @@ inline fn Block.add(edit self, beams: Beams, lane: Size, terms: BoardTerms, firs
   level = vec2(beams.asked[0][lane], beams.asked[1][lane])
   tilt = vec2(beams.asked[2][lane], beams.asked[3][lane])
   for row in 0..block {
-    (wave, half) = (terms[(first + row) / 2], row % 2 * side)
+    (wave, half) = (terms[first / 2 + row / 2], row % 2 * side)
     for k in 0..side {
       turn = tilt.x.mul_add(wave.along_x[half + k], tilt.y * wave.along_y[half + k])
       (re, im) = ((-turn).mul_add(level.y, level.x), turn.mul_add(level.x, level.y))
@@ -221,53 +235,71 @@ inline fn Block.add(edit self, beams: Beams, lane: Size, terms: BoardTerms, firs
 }
 
 // A transducer can't be turned down, so only the angle counts. Where there's none, any will do.
-inline fn Block.drive_row(self, row: Size, board: Board, first: Size, edit drive: Phasors) {
-  start = board * per_board + (first + row) * side
+inline fn Block.drive_row(
+  self,
+  row: Size,
+  first: Size,
+  edit drive_re: [F32],
+  edit drive_im: [F32],
+) {
+  start = (first + row) * side
   for k in 0..side {
     (re, im) = (@re[row][k], @im[row][k])
     length = re.mul_add(re, im * im).sqrt()
     scale = 1.0 / length
-    drive.re[start + k] = if length > 0.0 { re * scale } else { 1.0 }
-    drive.im[start + k] = if length > 0.0 { im * scale } else { 0.0 }
+    drive_re[start + k] = if length > 0.0 { re * scale } else { 1.0 }
+    drive_im[start + k] = if length > 0.0 { im * scale } else { 0.0 }
   }
 }
 
 // Works out what each trap hears from a board.
-simd fn send_forward(edit scratch: Scratch, terms: [BoardTerms], board: Board, edit banks: [Bank]) {
+simd fn send_forward(
+  re: [F32],
+  im: [F32],
+  terms: [BoardTerms],
+  board: Board,
+  edit heard: [Quarters; 6],
+  edit banks: [Bank],
+) {
+  require re.size <= per_board, im.size == re.size
+
   hint.no_inline()
   simd512.enable()
   for number, edit bank in banks {
     for trap in number * bank_size..min(terms.size, (number + 1) * bank_size) {
-      columns = listen(terms[trap], board, scratch.drive)
+      columns = listen(terms[trap], re, im)
       start = trap % bank_size * 4
       for sum in 0..6 {
         for quarter in 0..4 {
           var part = [F32(0); 4]
           for k in 0..4 { part[k] = columns[sum][4 * quarter + k] }
-          for k in 0..4 { scratch.heard[sum][quarter][start + k] = part[k] }
+          for k in 0..4 { heard[sum][quarter][start + k] = part[k] }
         }
       }
     }
 
-    for sum in 0..6 { bank.beams[board].heard[sum] = totals(scratch.heard[sum]) }
+    for sum in 0..6 { bank.beams[board].heard[sum] = totals(heard[sum]) }
   }
 }
 
 // Returns the six sums of Beams.heard, for each column.
-inline fn listen(terms: BoardTerms, board: Board, drive: Phasors) -> [Row; 6] {
+inline fn listen(terms: BoardTerms, drive_re: [F32], drive_im: [F32]) -> [Row; 6] {
   var sums = [[F32(0); side]; 6]
-  for row in 0..side {
-    (wave, half, start) = (terms[row / 2], row % 2 * side, board * per_board + row * side)
-    for k in 0..side {
-      (wave_re, wave_im) = (wave.re[half + k], wave.im[half + k])
-      re = wave_re.mul_add(drive.re[start + k], -(wave_im * drive.im[start + k]))
-      im = wave_re.mul_add(drive.im[start + k], wave_im * drive.re[start + k])
-      sums[0][k] += re
-      sums[1][k] += im
-      sums[2][k] = re.mul_add(wave.along_x[half + k], sums[2][k])
-      sums[3][k] = im.mul_add(wave.along_x[half + k], sums[3][k])
-      sums[4][k] = re.mul_add(wave.along_y[half + k], sums[4][k])
-      sums[5][k] = im.mul_add(wave.along_y[half + k], sums[5][k])
+  for number in 0..drive_re.size / block_size {
+    for row in 0..block {
+      (wave, half) = (terms[number * (block / 2) + row / 2], row % 2 * side)
+      start = number * block_size + row * side
+      for k in 0..side {
+        (wave_re, wave_im) = (wave.re[half + k], wave.im[half + k])
+        re = wave_re.mul_add(drive_re[start + k], -(wave_im * drive_im[start + k]))
+        im = wave_re.mul_add(drive_im[start + k], wave_im * drive_re[start + k])
+        sums[0][k] += re
+        sums[1][k] += im
+        sums[2][k] = re.mul_add(wave.along_x[half + k], sums[2][k])
+        sums[3][k] = im.mul_add(wave.along_x[half + k], sums[3][k])
+        sums[4][k] = re.mul_add(wave.along_y[half + k], sums[4][k])
+        sums[5][k] = im.mul_add(wave.along_y[half + k], sums[5][k])
+      }
     }
   }
 

@@ -185,28 +185,21 @@ pub simd fn aim(edit terms: [BoardTerms], board: Board, sights: [Sight], indexes
   var span = Span(sights[first].path(board, 1)), path = sights[first].path(board, 2)
   var ray = Ray(early)
   point_along(edit terms[first][0], sights[first], 0, early)
-  for i, index in indexes {
-    next = indexes[min(i + 1, indexes.size - 1)]
-    for pair in 0..row_pairs {
-      pressure = ray.pressure()
-      terms[index][pair].re = pressure.re
-      terms[index][pair].im = pressure.im
+  steps = indexes.size * row_pairs
+  for step in 0..steps {
+    pressure = ray.pressure()
+    edit done = terms[indexes[step / row_pairs]][step % row_pairs]
+    done.re = pressure.re
+    done.im = pressure.im
 
-      ray = Ray(span)
-      (soon, soon_pair) = run_on(pair + 1, index, next)
-      point_along(edit terms[soon][soon_pair], sights[soon], soon_pair, span)
-
-      span = Span(path)
-      (later, later_pair) = run_on(pair + 3, index, next)
-      path = sights[later].path(board, later_pair)
-    }
+    // Near the end, the early stages just repeat the last step.
+    (soon, later) = (min(step + 1, steps - 1), min(step + 3, steps - 1))
+    ray = Ray(span)
+    index = indexes[soon / row_pairs]
+    point_along(edit terms[index][soon % row_pairs], sights[index], soon % row_pairs, span)
+    span = Span(path)
+    path = sights[indexes[later / row_pairs]].path(board, later % row_pairs)
   }
-}
-
-// Returns the index and the pair of rows that `pair` stands for, since it may be past the board's
-// end.
-inline fn run_on(pair: Size, index: Size, next: Size) -> (Size, Size) {
-  (if pair < row_pairs { index } else { next }, pair % row_pairs)
 }
 
 inline fn point_along(edit terms: Terms, sight: Sight, pair: Size, span: Span) {
