@@ -52,41 +52,55 @@ fn perform(file: cli.File, options: PerformOptions) -> Performance {
   performance
 }
 
-// The solver works a batch ahead on this core, while the others fly the crumbs.
 fn play_live(
   edit performance: Performance,
   is_traced: Bool,
   save: fn([u8]) fails io.Error,
   add_trace: fn([u8]) fails Failure,
 ) {
-  // What's played is what's saved: the same phases, once each.
-  claim before Performance.play(_, played) {
+  // What's handed on to be played is what's saved: the same phases, once each.
+  claim before play_and_solve(_, played, _, _, _, _) {
     last Writer.add_frames(_, saved, _) returned _ and saved == played
   }
 
-  claim if succeeds { Performance.play.calls.size == Writer.add_frames.calls.size }
+  claim if succeeds { play_and_solve.calls.size == Writer.add_frames.calls.size }
 
-  choreography = performance.dance
-  var solver = Solver(performance.performers.size), writer = Writer.begin(choreography.value, save)
+  var solver = Solver(performance.performers.size)
+  var writer = Writer.begin(performance.dance.value, save)
   var frames = List<Phases>(), next_frames = List<Phases>(), rows = List<u8>()
-  solver.solve_batch(choreography.value, 0, performance.batch_after(0), edit frames)
+  solver.solve_batch(performance.dance.value, 0, performance.batch_after(0), edit frames)
   while not performance.is_over() {
     writer.add_frames(frames, save)
-    solved = performance.frames_played + frames.size
-    count = performance.batch_after(solved)
-    _ = parallel.both_complete(
-      () => {
-        performance.play(frames)
-        if is_traced { report.trace_rows(performance, edit rows) }
-      },
-      () => solver.solve_batch(choreography.value, solved, count, edit next_frames),
-    )
-
+    play_and_solve(edit performance, frames, is_traced, edit rows, edit solver, edit next_frames)
     add_trace(rows)
     swap(edit frames, edit next_frames)
   }
 
   writer.finish(save)
+}
+
+// Solves the next batch on one core, while the others play this one.
+fn play_and_solve(
+  edit performance: Performance,
+  frames: [Phases],
+  is_traced: Bool,
+  edit rows: List<u8>,
+  edit solver: Solver,
+  edit next_frames: List<Phases>,
+) {
+  claim performance.frames_played == old performance.frames_played + frames.size
+
+  (choreography, solved) = (performance.dance, performance.frames_played + frames.size)
+  count = performance.batch_after(solved)
+
+  // The solver has to come second, since only the first function can share out duets.
+  _ = parallel.both_complete(
+    () => {
+      performance.play(frames)
+      if is_traced { report.trace_rows(performance, edit rows) }
+    },
+    () => solver.solve_batch(choreography.value, solved, count, edit next_frames),
+  )
 }
 
 fn replay(file: cli.File, options: ReplayOptions) -> Performance {

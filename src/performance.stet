@@ -173,6 +173,8 @@ pub fn Performance.batch_after(self, played: Size) -> Size {
 pub fn Performance.play(edit self, frames: [Phases]) {
   require 1 <= frames.size <= @dance.frames - @frames_played
 
+  claim @frames_played == old @frames_played + frames.size
+
   var waiting = Deque<Duet>()
   for duet in take replace(edit @duets, []) { waiting.push_back(duet.ready_for(frames.size)) }
 

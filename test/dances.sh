@@ -44,3 +44,10 @@ expect_checksum '438496317 1318106'
 expect_line 'Grace  held     within 0.4 mm of its mark'
 expect_line 'Hasty  fell     left its trap at 1.004 s and hit the floor at 1.163 s'
 expect_line 'Dozy   strayed  left its trap at 1.501 s and ended in the air, 4.6 mm from its mark'
+
+# The duets and the solver share the cores, and however many there are, the answers are the same.
+for cores in 1 2 3 7; do
+  STET_CORES=$cores "$PROGRAM" perform "$dances/lurch.dance" --save phases --trace live.csv > again || [ $? -eq 1 ]
+  cmp report again
+  expect_checksum '438496317 1318106'
+done
