@@ -26,5 +26,5 @@
 - Names have to differ, and can't have a comma, a double quote, a # or a control character.
 - A damaged recording gets no report, and no trace file.
 - Each output file is replaced whole or not at all, and can't be the input or the other output.
-- A recording holds phases and not positions, so a later version with other physics would fly it
-  differently.
+- A recording holds phases and not positions, so it only replays as it was performed while the
+  flight's arithmetic stays the same to the last bit. Even summing in another order would change it.

@@ -16,7 +16,7 @@ With either command, `--trace` writes each crumb's position after each frame as 
 
 A crumb has left its trap once it's more than half a wavelength (4.3 mm) from its mark. The exit code
 is 0 if every crumb held, 1 if any fell or strayed, 2 for bad input, and 3 if output couldn't be
-written. The six crumbs and 6,000 frames of dances/carousel.dance take about a quarter of a second.
+written.
 
 ## Choreography
 
@@ -53,15 +53,32 @@ who finishes early waits for the rest.
 
 src/recording.stet describes the file of saved phases.
 
+## Speed
+
+Frames are played in batches. The solver works a batch ahead on one core, while the others fly the
+crumbs two at a time. `STET_CORES` limits the cores. Neither that nor the processor's vector width
+changes any output.
+
+slow/show.awk prints a two-minute show for eight crumbs. On four otherwise idle cores with AVX-512:
+
+| | Time | Peak memory | On one core | With only AVX2 |
+|-|-|-|-|-|
+| `perform --save --trace` | 1.1 s | 4.4 MB | 3.2 s | 1.8 s |
+| `replay` | 0.56 s | 3.1 MB | 2.0 s | 1.1 s |
+
+Over half of that memory is the program's own code. Each frame is solved from the one before, so
+more cores wouldn't make this show faster.
+
 ## What's proved, and what's tested
 
 Proved:
 - A frame is only played or saved as 512 phases that are each one of the 32 steps. Their type allows
   nothing else. A saved frame is refused just when it has a byte that isn't a step.
-- While a frame is played, the only field that's sampled is the one made from that frame's rounded
-  phases. The sums that sample it are only tested.
-- A live run plays each frame that it hands to the recording, and a replay plays each frame that it
-  reads. A frame's bytes decode to the phases that were encoded. The rest of the file is only tested.
+- While a crumb flies through a frame, the only field that's sampled is the one made from that
+  frame's rounded phases. The sums that sample it are only tested.
+- A live run hands on for playing each batch of frames that it hands to the recording, and a replay
+  each batch that it reads. That every crumb then flies each of those frames, in order, is only tested.
+- A frame's bytes decode to the phases that were encoded. The rest of the file is only tested.
 - A crumb is marked as fallen just when it's on the floor, and the time of its fall never changes. A
   frame only leaves it marked as held if it's within reach of the mark that it was given. That each
   crumb is given the right mark and time, and the report's wording, are only tested.
@@ -71,7 +88,10 @@ Tested:
 - At sample points around a trap, the simplified force differs from Gor'kov's full one by under 3% of
   the trap's strongest force, or under 6% next to a board.
 - Rounding picks the nearest step, the solver makes traps, gentle dances stay up and lurches don't.
+- The solver, the field and the flight agree to the last bit with the simpler code that they
+  replaced, which is in src/original.tests. The sample dances' phases and traces have fixed checksums.
 - A replay gives the same report and trace, byte for byte.
 - Recordings that are cut short or damaged are refused. Their checksum is checked on every replay.
 
 `PROGRAM=tmp/crumbs slow/speed.sh` checks the speed, and flies a twenty-minute dance.
+slow/show.sh times the two-minute show, and checks its output.

@@ -1,12 +1,12 @@
 #!/bin/sh
-# Times an optimized build, which $PROGRAM names. It takes over a minute, and 600 MB of disk.
+# Times an optimized build, which $PROGRAM names. It takes about 15 s, and 600 MB of disk.
 set -eu
 
 dances=$(dirname "$0")/../dances
 scratch=$(mktemp -d)
 trap 'rm -r "$scratch"' EXIT
 
-# These 6,000 frames of six crumbs take about a quarter of a second.
+# These 6,000 frames of six crumbs take well under a tenth of a second.
 timeout 2 "$PROGRAM" perform "$dances/carousel.dance"
 
 # Over twenty minutes of circling, the wobble mustn't build up until a crumb is shaken out.
