@@ -6,6 +6,7 @@
 must not panic
 
 import math { tau }
+import cpu/simd512
 
 pub const side = 16
 pub const per_board = side * side
@@ -35,6 +36,7 @@ pub data Phasors {
 
 // Rounds the angle of each phasor to the nearest step.
 pub simd fn round_phases(wanted: Phasors) -> Phases {
+  simd512.enable()
   var phases: Phases = [0; transducer_count]
   for t in 0..transducer_count { phases[t] = nearest_phase(wanted.re[t], wanted.im[t]) }
   phases

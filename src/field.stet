@@ -1,7 +1,6 @@
 // The sound that one frame of phases makes, and the force that it puts on a crumb.
 must not panic
 
-import hint
 import math { tau }
 import vectors { Vec2, Vec3, vec2, vec3 }
 import cpu/simd512
@@ -90,7 +89,6 @@ pub fn Field.sample_both(self, points: [Point; 2], edit scratch: Scratch) -> [Sa
 simd fn Field.sample_in<n>(self, points: [Point; 2], edit scratch: Scratch) -> [Sample; 2] {
   require n == lanes or n == both_lanes
 
-  hint.no_inline()
   simd512.enable()
   sights = Sights.new<n>(points[0].to_f32(), points[1].to_f32())
   set_count = (scratch.sets.size - 1) * n / both_lanes

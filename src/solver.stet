@@ -5,7 +5,6 @@
 // phase at each transducer, and sends that forward to see what the traps get. Each trap then
 // corrects what it asks for. The propagation terms are worked out once a frame, and both directions
 // of every iteration reuse them.
-import hint
 import math { pi }
 import vectors { Vec2, Vec3, vec2 }
 import cpu/simd512
@@ -111,8 +110,9 @@ fn Bank.new(first_trap: Int) -> Bank {
   bank
 }
 
-// Returns the phases for the next frame.
-pub simd fn Solver.solve(edit self, marks: [Point]) -> Phases {
+// Returns the phases for the next frame. If this were `simd` too, the big loops would be inlined
+// into it, and their copies would overflow the processor's cache of decoded instructions.
+pub fn Solver.solve(edit self, marks: [Point]) -> Phases {
   require marks.size == @aimed.size
 
   // A trap that stays where it was keeps its terms.
@@ -186,9 +186,8 @@ type Block { re: [Row; block] = [[0.0; side]; block], im: [Row; block] = [[0.0; 
 
 // Drives each of a board's transducers with the sum of what the traps ask of it.
 //
-// This and the other big loops aren't inlined, since their copies would overflow the processor's
-// cache of decoded instructions. They take their length from the board's drive, `re` and `im`,
-// because with a constant they'd be unrolled into half a megabyte of code that's no faster.
+// This and send_forward take their length from the board's drive, `re` and `im`, because with a
+// constant they'd be unrolled into half a megabyte of code that's no faster.
 simd fn send_back(
   banks: [Bank],
   terms: [BoardTerms],
@@ -198,7 +197,6 @@ simd fn send_back(
 ) {
   require block_size <= re.size <= per_board, im.size == re.size
 
-  hint.no_inline()
   simd512.enable()
   var last = Block {}
   blocks = re.size / block_size
@@ -263,7 +261,6 @@ simd fn send_forward(
 ) {
   require re.size <= per_board, im.size == re.size
 
-  hint.no_inline()
   simd512.enable()
   for number, edit bank in banks {
     for trap in number * bank_size..min(terms.size, (number + 1) * bank_size) {
@@ -323,7 +320,6 @@ inline fn totals(quarters: Quarters) -> Lanes<F32> {
 
 // Moves each trap toward being as strong as the rest, with its node on the mark.
 simd fn Bank.correct(edit self, mean_strength: F64) {
-  hint.no_inline()
   simd512.enable()
   strength = @strengths()
   for k in 0..bank_size {
@@ -365,7 +361,8 @@ inline fn Beams.ask(edit self, lane: Size, pressure: Complex) {
 }
 
 // A standing wave's force is in proportion to the product of its two beams.
-inline fn Bank.strengths(self) -> Lanes<F64> {
+simd fn Bank.strengths(self) -> Lanes<F64> {
+  simd512.enable()
   var strengths = [0.0; bank_size]
   for k in 0..bank_size {
     strengths[k] = (@beams[0].pressure(k).length() * @beams[1].pressure(k).length()).sqrt()

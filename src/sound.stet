@@ -7,7 +7,6 @@
 // where k is the wavenumber and a is the piston's radius. Nothing echoes or casts a shadow.
 must not panic
 
-import hint
 import math { pi, tau }
 import vectors { Vec3 }
 import cpu/simd512
@@ -155,7 +154,7 @@ pub type BoardTerms = [Terms; row_pairs]
 // Where a point between the boards is, as seen from each column, row and board.
 pub type Sight { x: Row, y: Row, y_squared: Row, z: Row }
 
-pub inline fn Sight.new(at: Vec3<F32>) -> Sight {
+pub simd fn Sight.new(at: Vec3<F32>) -> Sight {
   y = row_of(k => at.y - offsets[k])
   Sight {
     x: row_of(k => at.x - offsets[k]),
@@ -178,7 +177,6 @@ pub simd fn aim(edit terms: [BoardTerms], board: Board, sights: [Sight], indexes
   require terms.size == sights.size
   require every index in indexes { index < sights.size }
 
-  hint.no_inline()
   simd512.enable()
   first = indexes.first() else return
   var early = Span(sights[first].path(board, 0))
