@@ -1,10 +1,13 @@
 // The sound that one frame of phases makes, and the force that it puts on a crumb.
 must not panic
 
+part proofs/field
+
 import math { tau }
 import vectors { Vec2, Vec3, vec2, vec3 }
 import cpu/simd512
 import ./device { Phases, Phasors, phase_steps, side, transducer_count }
+import ./direct { Term }
 import ./sound { Point, Ray, Row, Span, Wide, row_of, wide_of, width }
 
 // A point's sums run in this many separate lanes, which are added up at the end. That only fills
@@ -12,8 +15,8 @@ import ./sound { Point, Ray, Row, Span, Wide, row_of, wide_of, width }
 const lanes = 8
 const both_lanes = 2 * lanes
 
-const step_cos = of_each_step(F64.cos)
-const step_sin = of_each_step(F64.sin)
+pub const step_cos = of_each_step(F64.cos)
+pub const step_sin = of_each_step(F64.sin)
 
 fn of_each_step(f: fn(F64) -> F64) -> [F32; phase_steps] {
   var values = [F32(0); phase_steps]
@@ -62,15 +65,21 @@ const most_sets = 2 * transducer_count / width
 // Working space for sampling, which is too large to clear each time. It has a spare set at the end.
 // Loops take their length from it, since with a constant they'd be unrolled, and run 15% slower.
 pub type Scratch { sets: List<Waves> } where 1 <= sets.size <= most_sets + 1
+  claim @sets.size == most_sets + 1
 
 pub fn Scratch.new() -> Scratch { Scratch { sets: List.filled(most_sets + 1, Waves {}) } }
 
 pub fn Field.sample(self, point: Point, edit scratch: Scratch) -> Sample {
+  claim identical(result, direct.sample(@phases, point))
+
   @sample_in<lanes>([point; 2], edit scratch)[0]
 }
 
 // Gives the same samples as two calls of `sample`, in less time.
 pub fn Field.sample_both(self, points: [Point; 2], edit scratch: Scratch) -> [Sample; 2] {
+  claim identical(result[0], direct.sample(@phases, points[0]))
+  claim identical(result[1], direct.sample(@phases, points[1]))
+
   @sample_in<both_lanes>(points, edit scratch)
 }
 
@@ -89,7 +98,11 @@ pub fn Field.sample_both(self, points: [Point; 2], edit scratch: Scratch) -> [Sa
 simd fn Field.sample_in<n>(self, points: [Point; 2], edit scratch: Scratch) -> [Sample; 2] {
   require n == lanes or n == both_lanes
 
+  claim identical(result[0], direct.sample(@phases, points[0]))
+  claim if n == both_lanes { identical(result[1], direct.sample(@phases, points[1])) }
+
   simd512.enable()
+  spec query = Query<n> { phases: @phases, first: points[0].to_f32(), second: points[1].to_f32() }
   sights = Sights.new<n>(points[0].to_f32(), points[1].to_f32())
   set_count = (scratch.sets.size - 1) * n / both_lanes
 
@@ -99,35 +112,52 @@ simd fn Field.sample_in<n>(self, points: [Point; 2], edit scratch: Scratch) -> [
   var ray = Ray(early)
   scratch.sets[0].point_along(sights, 0, early)
   for set in 0..set_count {
+    invariant sights.has_ray(set, ray) and sights.has_directions(set, scratch.sets[set].along)
+    invariant sights.has_span(set + 1, span) and sights.has_path(set + 2, path)
+    invariant every done in 0..set { query.has_waves(done, scratch.sets[done]) }
+    invariant query.has_sums(:re, set * (width / n), re_sums)
+    invariant query.has_sums(:im, set * (width / n), im_sums)
+
+    spec (this_ray, re_before, im_before) = (ray, re_sums, im_sums)
     pressure = ray.pressure()
     ray = Ray(span)
     scratch.sets[set + 1].point_along(sights, set + 1, span)
 
     edit waves = scratch.sets[set]
-    for k in 0..width {
-      t = transducer<n>(set, k)
-      waves.re[k] = pressure.re[k].mul_add(@drive.re[t], -(pressure.im[k] * @drive.im[t]))
-      waves.im[k] = pressure.re[k].mul_add(@drive.im[t], pressure.im[k] * @drive.re[t])
-    }
-
+    waves.turn<n>(pressure, self, set)
     add_moments(edit re_sums, waves.re, waves)
     add_moments(edit im_sums, waves.im, waves)
+    proof {
+      waves_are_right(query, sights, set, this_ray, pressure, waves)
+      set_adds_up(query, :re, set, waves.re, waves, re_before, re_sums)
+      set_adds_up(query, :im, set, waves.im, waves, im_before, im_sums)
+    }
+
     span = Span(path)
     path = sights.path(set + 3)
   }
 
   (p_re, p_im) = (totals(re_sums[0]), totals(im_sums[0]))
   (flow_re, flow_im) = (flow(re_sums), flow(im_sums))
+  proof sums_are_complete(query, :re, re_sums)
+  proof sums_are_complete(query, :im, im_sums)
+  prove query.has_flow(:re, p_re, flow_re) and query.has_flow(:im, p_im, flow_im)
   var push_sums = [[F32(0); n]; 4]
-  for waves in scratch.sets[..set_count] {
+  for set, waves in scratch.sets[..set_count] {
+    invariant query.has_sums(:push, set * (width / n), push_sums)
+
+    spec before = push_sums
     push = wide_of(k => {
       plus_along(p_re, flow_re, waves, k) * waves.im[k]
         - plus_along(p_im, flow_im, waves, k) * waves.re[k]
     })
 
     add_moments(edit push_sums, push, waves)
+    proof pushes_are_right(query, waves, p_re, flow_re, p_im, flow_im, push)
+    proof set_adds_up(query, :push, set, push, waves, before, push_sums)
   }
 
+  proof sums_are_complete(query, :push, push_sums)
   force = [totals(push_sums[1]), totals(push_sums[2]), totals(push_sums[3])]
   [sample_in_lane(0, p_re, p_im, force), sample_in_lane(n - 1, p_re, p_im, force)]
 }
@@ -148,8 +178,18 @@ inline fn row_in_board<n>(set: Size, k: Size) -> Int {
 
 // Where the points are, as seen from each column, row and board, and from each of a board's sets.
 type Sights<n> { x: Wide, y: [Row; side], z: [Row; 2], off_axis_squared: [Wide; n] }
+  claim every set in 0..n {
+    every k in 0..width {
+      identical(
+        @off_axis_squared[set][k],
+        direct.off_axis_squared(vec3(@x[k], @y[row_in_board<n>(set, k)][k % side], 0.0)),
+      )
+    }
+  }
 
 inline fn Sights.new<n>(first: Vec3<F32>, second: Vec3<F32>) -> Sights<n> {
+  claim result.are_of(first, second)
+
   x = wide_of(k => either<n>(k, first.x, second.x) - sound.offsets[transducer<n>(0, k) % side])
   var y = [[F32(0); side]; side], z = [[F32(0); side]; 2], off_axis_squared = [[F32(0); width]; n]
   for board in 0..2 {
@@ -170,10 +210,14 @@ inline fn Sights.new<n>(first: Vec3<F32>, second: Vec3<F32>) -> Sights<n> {
 
 // The early stages run a few sets past the last, and so wrap around to the first.
 inline fn Sights.path<n>(self, set: Size) -> sound.Path {
+  claim if set <= 3 * n { @has_path(set, result) }
+
   sound.Path(@off_axis_squared[set % n], wide_of(k => @z[set / n % 2][k % side]))
 }
 
 inline fn Waves.point_along<n>(edit self, sights: Sights<n>, set: Size, span: Span) {
+  claim if sights.has_span(set, span) { sights.has_directions(set, @along) }
+
   for k in 0..width { @along[0][k] = sights.x[k] * span.inverse[k] }
   for k in 0..width {
     @along[1][k] = sights.y[row_in_board<n>(set, k)][k % side] * span.inverse[k]
@@ -181,6 +225,19 @@ inline fn Waves.point_along<n>(edit self, sights: Sights<n>, set: Size, span: Sp
 
   for k in 0..width {
     @along[2][k] = sights.z[set / n % 2][k % side] * span.inverse[k]
+  }
+}
+
+// Turns each of a set's waves by the phase that its transducer was sent.
+inline fn Waves.turn<n>(edit self, pressure: sound.Pressure, field: Field, set: Size) {
+  require set < 2 * n
+
+  claim @are_turned<n>(pressure, field.phases, set) and identical(@along, old @along)
+
+  for k in 0..width {
+    t = transducer<n>(set, k)
+    @re[k] = pressure.re[k].mul_add(field.drive.re[t], -(pressure.im[k] * field.drive.im[t]))
+    @im[k] = pressure.re[k].mul_add(field.drive.im[t], pressure.im[k] * field.drive.re[t])
   }
 }
 
@@ -192,7 +249,11 @@ inline fn plus_along<n>(start: [F32; n], v: [[F32; n]; 3], waves: Waves, k: Size
 
 // Adds each value to sum 0, and the value times its wave's direction to the other three.
 inline fn add_moments<n>(edit sums: [[F32; n]; 4], values: Wide, waves: Waves) {
+  claim are_added(old sums, values, waves, width / n, sums)
+
   for part in 0..width / n {
+    invariant are_added(old sums, values, waves, part, sums)
+
     for k in 0..n { sums[0][k] += values[part * n + k] }
     for axis in 0..3 {
       for k in 0..n {
@@ -205,6 +266,12 @@ inline fn add_moments<n>(edit sums: [[F32; n]; 4], values: Wide, waves: Waves) {
 
 // Returns -1.5 g.
 inline fn flow<n>(sums: [[F32; n]; 4]) -> [[F32; n]; 3] {
+  claim every axis in 0..3 {
+    every k in 0..n {
+      identical(result[axis][k], lane_total(sums[axis + 1], k) * -1.5)
+    }
+  }
+
   var g = [totals(sums[1]), totals(sums[2]), totals(sums[3])]
   for axis in 0..3 {
     for k in 0..n { g[axis][k] *= -1.5 }
@@ -215,6 +282,8 @@ inline fn flow<n>(sums: [[F32; n]; 4]) -> [[F32; n]; 3] {
 
 // Adds up each point's lanes, and gives the total to all of them.
 inline fn totals<n>(sum: [F32; n]) -> [F32; n] {
+  claim every k in 0..n { identical(result[k], lane_total(sum, k)) }
+
   var fours = [F32(0); n], twos = [F32(0); n], ones = [F32(0); n]
   for k in 0..n { fours[k] = sum[k] + sum[k ^ 4] }
   for k in 0..n { twos[k] = fours[k] + fours[k ^ 2] }
@@ -230,5 +299,5 @@ inline fn sample_in_lane<n>(k: Size, re: [F32; n], im: [F32; n], force: [[F32; n
 }
 
 // This is k / 2ρc², with k in radians per meter.
-const force_scale = 1000.0 * sound.wavenumber
+pub const force_scale = 1000.0 * sound.wavenumber
   / (2.0 * sound.air_density * sound.speed_of_sound * sound.speed_of_sound)

@@ -8,9 +8,10 @@
 must not panic
 
 import math { pi, tau }
-import vectors { Vec3 }
+import vectors { Vec3, vec2 }
 import cpu/simd512
 import ./device { Board, side }
+import ./direct
 
 // A position in millimeters from the center of the stage.
 pub type Point = Vec3<F64>
@@ -21,8 +22,11 @@ const frequency = 40_000.0                                  // Hz
 pub const wavelength = 1000.0 * speed_of_sound / frequency  // mm
 pub const wavenumber = tau / wavelength                     // radians per mm
 
-const strength = 3400.0    // Pa at 1 mm, which is 3.4 Pa at a meter
-const piston_radius = 4.5  // mm
+pub const strength = 3400.0  // Pa at 1 mm, which is 3.4 Pa at a meter
+const piston_radius = 4.5    // mm
+
+// This is (ka)² / 4.
+pub const piston_scale = F32(wavenumber * wavenumber * piston_radius * piston_radius / 4.0)
 
 // A vector with a number for each transducer in a row.
 pub type Row = [F32; side]
@@ -33,12 +37,16 @@ pub const width = 2 * side
 pub type Wide = [F32; width]
 
 pub inline fn row_of(value: fn(Size) -> F32) -> Row {
+  claim every k in 0..side { identical(result[k], value(k)) }
+
   var row: Row = [0.0; side]
   for k in 0..side { row[k] = value(k) }
   row
 }
 
 pub inline fn wide_of(value: fn(Size) -> F32) -> Wide {
+  claim every k in 0..width { identical(result[k], value(k)) }
+
   var wide: Wide = [0.0; width]
   for k in 0..width { wide[k] = value(k) }
   wide
@@ -56,6 +64,11 @@ pub const heights: [F32; 2] = [F32(-device.board_height), F32(device.board_heigh
 pub data Path { off_axis_squared: Wide, distance: Wide }
 
 pub inline fn Path.new(off_axis_squared: Wide, z: Wide) -> Path {
+  claim identical(result.off_axis_squared, off_axis_squared)
+  claim every k in 0..width {
+    identical(result.distance[k], z[k].mul_add(z[k], off_axis_squared[k]).sqrt())
+  }
+
   Path { off_axis_squared, distance: wide_of(k => z[k].mul_add(z[k], off_axis_squared[k]).sqrt()) }
 }
 
@@ -80,21 +93,61 @@ pub inline fn Ray.new(span: Span) -> Ray {
   }
 }
 
+pub spec fn Ray.lane(self, k: Int) -> direct.Ray {
+  require 0 <= k < width
+
+  direct.Ray {
+    twice_peak: @twice_peak[k],
+    sin_squared: @sin_squared[k],
+    half_angle: @half_angle[k],
+  }
+}
+
 // Each wave in Pa, while its transducer's phase is zero.
 pub data Pressure { re: Wide, im: Wide }
 
 // Doubles the half angle, as cos 2a = 2 (1/2 - sin² a) and sin 2a = 2 sin a cos a. The error is
 // about 1e-6.
 pub inline fn Ray.pressure(self) -> Pressure {
-  u = wide_of(
-    k => @sin_squared[k] * F32(wavenumber * wavenumber * piston_radius * piston_radius / 4.0)
-  )
+  claim every k in 0..width {
+    identical(vec2(result.re[k], result.im[k]), direct.pressure(@lane(k)))
+  }
+
+  u = wide_of(k => @sin_squared[k] * piston_scale)
   squared = wide_of(k => @half_angle[k] * @half_angle[k])
   directivity = series(directivity_series, u)
   sinc = series(sinc_series, squared)
   cos = series(cos_series, squared)
   twice_amplitude = wide_of(k => @twice_peak[k] * directivity[k])
   sin = wide_of(k => @half_angle[k] * sinc[k])
+  prove every k in 0..width { identical(u[k], @sin_squared[k] * piston_scale) }
+  prove every k in 0..width {
+    identical(
+      twice_amplitude[k],
+      @twice_peak[k] * direct.series(directivity_series, @sin_squared[k] * piston_scale),
+    )
+  }
+
+  prove every k in 0..width {
+    identical(sin[k], @half_angle[k] * direct.series(sinc_series, @half_angle[k] * @half_angle[k]))
+  }
+
+  prove every k in 0..width {
+    identical(cos[k], direct.series(cos_series, @half_angle[k] * @half_angle[k]))
+  }
+
+  prove every k in 0..width {
+    identical(
+      vec2(
+        twice_amplitude[k] * sin[k].mul_add(-sin[k], 0.5),
+        twice_amplitude[k] * (sin[k] * cos[k]),
+      ),
+      direct.pressure(@lane(k)),
+    )
+  } by {
+    unfold direct.pressure(@lane(k))
+  }
+
   Pressure {
     re: wide_of(k => twice_amplitude[k] * sin[k].mul_add(-sin[k], 0.5)),
     im: wide_of(k => twice_amplitude[k] * (sin[k] * cos[k])),
@@ -102,7 +155,7 @@ pub inline fn Ray.pressure(self) -> Pressure {
 }
 
 // 2 J1(x) / x, in powers of x² / 4, highest first. The first term left out is under 3e-7.
-const directivity_series: [F32; 8] = [
+pub const directivity_series: [F32; 8] = [
   -1.0 / 203_212_800.0,
   1.0 / 3_628_800.0,
   -1.0 / 86_400.0,
@@ -114,7 +167,7 @@ const directivity_series: [F32; 8] = [
 ]
 
 // sin(x) / x and cos(x), in powers of x². They take far fewer operations than the library's.
-const sinc_series: [F32; 6] = [
+pub const sinc_series: [F32; 6] = [
   -1.0 / 39_916_800.0,
   1.0 / 362_880.0,
   -1.0 / 5040.0,
@@ -123,7 +176,7 @@ const sinc_series: [F32; 6] = [
   1.0,
 ]
 
-const cos_series: [F32; 6] = [
+pub const cos_series: [F32; 6] = [
   -1.0 / 3_628_800.0,
   1.0 / 40_320.0,
   -1.0 / 720.0,
@@ -133,8 +186,15 @@ const cos_series: [F32; 6] = [
 ]
 
 inline fn series<n>(factors: [F32; n], x: Wide) -> Wide {
+  claim every k in 0..width { identical(result[k], direct.series(factors, x[k])) }
+
   var sum = wide_of(_ => factors[0])
-  for i in 1..n { sum = wide_of(k => sum[k].mul_add(x[k], factors[i])) }
+  for i in 1..n {
+    invariant every k in 0..width { identical(sum[k], direct.series(factors[..i], x[k])) }
+
+    sum = wide_of(k => sum[k].mul_add(x[k], factors[i]))
+  }
+
   sum
 }
 
