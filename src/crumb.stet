@@ -2,7 +2,8 @@
 must not panic
 
 import vectors { Vec3, vec3 }
-import ./device
+import ./device { Phases }
+import ./direct
 import ./field { Field, Scratch }
 import ./sound { Point }
 
@@ -32,20 +33,50 @@ pub fn Crumb.at_rest(position: Point) -> Crumb { Crumb { position, velocity: Vec
 
 pub fn Crumb.is_on_floor(self) -> Bool { @position.z <= -mesh_height }
 
+// What a frame does to a crumb. Each step is pushed by the field of that frame's phases, at the
+// place where the crumb is as the step begins.
+pub spec fn Crumb.after_frame(self, phases: Phases) -> Crumb {
+  opaque
+
+  claim if @is_on_floor() { identical(result, self) }
+
+  @after_steps(phases, steps_per_frame)
+}
+
+spec fn Crumb.after_steps(self, phases: Phases, count: Int) -> Crumb {
+  claim if @is_on_floor() { identical(result, self) }
+
+  if count <= 0 { return self }
+  var crumb = @after_steps(phases, count - 1)
+  if not crumb.is_on_floor() { crumb.step(direct.sample(phases, crumb.position).force) }
+  crumb
+}
+
 // Moves the crumb through one frame.
 pub fn Crumb.fly(edit self, field: Field, edit scratch: Scratch) {
+  claim identical(self, (old self).after_frame(field.phases))
+
   // A crumb that has landed stays where it is.
   claim if (old self).is_on_floor() { identical(self, old self) }
 
-  for _ in 0..steps_per_frame { @step_in(field, edit scratch) }
+  for done in 0..steps_per_frame {
+    invariant identical(self, (old self).after_steps(field.phases, done))
+
+    @step_in(field, edit scratch)
+  }
 }
 
 // Does the same as flying each crumb by itself, in less time.
 pub fn fly_both(edit first: Crumb, edit second: Crumb, field: Field, edit scratch: Scratch) {
+  claim identical(first, (old first).after_frame(field.phases))
+  claim identical(second, (old second).after_frame(field.phases))
   claim if (old first).is_on_floor() { identical(first, old first) }
   claim if (old second).is_on_floor() { identical(second, old second) }
 
-  for _ in 0..steps_per_frame {
+  for done in 0..steps_per_frame {
+    invariant identical(first, (old first).after_steps(field.phases, done))
+    invariant identical(second, (old second).after_steps(field.phases, done))
+
     if first.is_on_floor() or second.is_on_floor() {
       first.step_in(field, edit scratch)
       second.step_in(field, edit scratch)

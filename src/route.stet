@@ -23,11 +23,22 @@ pub type Length = Size where it >= 1
 
 data Leg { from: Point, move: Move, first_frame: Size, frames: Length }
 
+spec fn Leg.end_frame(self) -> Int { @first_frame + @frames }
+
 pub type Route {
   legs: List<Leg> = [],
   pub readonly end: Point,
   pub readonly frames: Size = 0,  // how long it takes to reach the end
 }
+  // The legs follow each other with no gap, and fill the route's time.
+  claim if @legs.is_empty() { @frames == 0 } else { @legs[0].first_frame == 0 }
+  claim every i, leg in @legs {
+    leg.end_frame() == if i + 1 < @legs.size { @legs[i + 1].first_frame } else { @frames }
+  }
+  claim every j in 0..@legs.size {
+    @legs[j].end_frame() <= @frames
+      and every i in 0..j { @legs[i].end_frame() <= @legs[j].first_frame }
+  }
 
 pub fn Route.new(start: Point) -> Route {
   if not is_on_stage(start) { fail Refusal.off_stage }
@@ -43,22 +54,44 @@ pub fn Route.add(edit self, move: Move, frames: Length) {
   @frames = total
 }
 
+// A frame's mark comes from the leg that the frame falls in.
+pub spec fn Route.mark_at(self, frame: Int) -> Point {
+  opaque
+  leg = @legs.first_where(leg => leg.first_frame <= frame < leg.end_frame()) else return @end
+  leg.mark_at(frame - leg.first_frame)
+}
+
+spec fn Leg.mark_at(self, elapsed: Int) -> Point { @move.mark(@from, F64(elapsed) / F64(@frames)) }
+
 // Returns where the dancer should be after this many frames. Once the route is over, that's its
 // end.
 pub fn Route.mark(self, frame: Size) -> Point {
+  claim identical(result, @mark_at(frame))
+
   if frame >= @frames { return @end }
   current = @leg_at(frame)
   current.move.mark(current.from, F64(frame - current.first_frame) / F64(current.frames))
 }
 
 fn Route.leg_at(self, frame: Size) -> Leg {
+  proved require frame < @frames
+
+  claim result.first_frame <= frame < result.end_frame()
+  claim every at in result.first_frame..result.end_frame() {
+    identical(@mark_at(at), result.mark_at(at - result.first_frame))
+  }
+
   @legs[@legs.partition_point(leg => leg.first_frame <= frame) - 1]
 }
 
 // Gives the same marks as `mark` does for `first` and the frames after it, in less time.
 pub fn Route.fill_marks(self, first: Size, edit marks: [Point]) {
+  claim every i, mark in marks { identical(mark, @mark_at(first + i)) }
+
   var done: Size = 0
   while done < marks.size and first + done < @frames {
+    invariant done <= marks.size and every i in 0..done { identical(marks[i], @mark_at(first + i)) }
+
     leg = @leg_at(first + done)
     elapsed = first + done - leg.first_frame
     end = min(marks.size, done + leg.frames - elapsed)
@@ -73,6 +106,10 @@ pub fn Route.fill_marks(self, first: Size, edit marks: [Point]) {
 const lanes = 8
 
 simd fn Leg.fill_marks(self, elapsed: Size, edit marks: [Point]) {
+  proved require elapsed + marks.size <= @frames
+
+  claim every i, mark in marks { identical(mark, @mark_at(elapsed + i)) }
+
   simd512.enable()
   :circle(turn) = @move else {
     for i, edit mark in marks { mark = @move.mark(@from, F64(elapsed + i) / F64(@frames)) }
@@ -80,6 +117,8 @@ simd fn Leg.fill_marks(self, elapsed: Size, edit marks: [Point]) {
   }
 
   for start in 0..marks.size by lanes {
+    invariant every i in 0..min(start, marks.size) { identical(marks[i], @mark_at(elapsed + i)) }
+
     var shares = [0.0; lanes], xs = [0.0; lanes], ys = [0.0; lanes], zs = [0.0; lanes]
     for k in 0..lanes { shares[k] = F64(elapsed + start + k) }
     for k in 0..lanes {
