@@ -33,6 +33,15 @@ pub fn Crumb.at_rest(position: Point) -> Crumb { Crumb { position, velocity: Vec
 
 pub fn Crumb.is_on_floor(self) -> Bool { @position.z <= -mesh_height }
 
+// Unlike `==`, this compares the numbers by their bits.
+pub fn Crumb.is_exactly(self, other: Crumb) -> Bool {
+  claim result == identical(self, other)
+
+  bits(@position) == bits(other.position) and bits(@velocity) == bits(other.velocity)
+}
+
+fn bits(v: Vec3<F64>) -> (u64, u64, u64) { (v.x.bits(), v.y.bits(), v.z.bits()) }
+
 // What a frame does to a crumb. Each step is pushed by the field of that frame's phases, at the
 // place where the crumb is as the step begins.
 pub spec fn Crumb.after_frame(self, phases: Phases) -> Crumb {

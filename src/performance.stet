@@ -2,9 +2,11 @@
 // It knows nothing of the solver, so a live run and a replay can differ only if their phases do.
 import parallel
 import ./crumb { Crumb }
-import ./dance { Dance, Dancer }
+import ./dance { Dance }
 import ./device { Phases }
-import ./field { Field, Scratch }
+import ./duet
+import ./flight { Flight }
+import ./route { Route }
 import ./sound { Point }
 
 // A crumb that's further than this from its mark is out of its trap. The next node is a little more
@@ -17,6 +19,15 @@ pub type Fate =
   | strayed(left: Size)  // it has been out of its trap, but is still in the air
   | fell(left: Size, landed: Size)
 
+// A crumb has held just if it never left its trap, and has fallen just if it reached the floor.
+pub spec fn Fate.is_that_of(self, flight: Flight) -> Bool {
+  match self {
+    :held => flight.left() is none and flight.landed() is none
+    :strayed(left) => flight.left() == left and flight.landed() is none
+    :fell(left, landed) => flight.left() == left and flight.landed() == landed
+  }
+}
+
 pub type Performer {
   pub readonly crumb: Crumb,
   pub readonly fate: Fate,
@@ -26,15 +37,36 @@ pub type Performer {
   // Every crumb on the floor is known to have fallen, and no other is said to have.
   claim (@fate is :fell(_, _)) == @crumb.is_on_floor()
 
-fn Performer.new(start: Point) -> Performer {
+pub spec fn Performer.has_flown(self, flight: Flight) -> Bool {
+  opaque
+  identical(@crumb, flight.crumb())
+    and @fate.is_that_of(flight)
+    and identical(@miss, flight.miss())
+    and identical(@worst_miss, flight.worst_miss())
+}
+
+fn Performer.new(route: Route) -> Performer {
+  claim result.has_flown(Flight { route, phases: [] })
+
+  start = route.mark(0)
   crumb = Crumb.at_rest(start)
   fate: Fate = if crumb.is_on_floor() { :fell(0, 0) } else { :held }
   Performer { crumb, fate, miss: 0.0, worst_miss: 0.0 }
 }
 
 // Takes note of where a frame has left the crumb.
-fn Performer.finish_frame(edit self, frame: Size, mark: Point, flown: Crumb) {
-  proved require if @crumb.is_on_floor() { identical(flown, @crumb) }
+fn Performer.finish_frame(
+  edit self,
+  frame: Size,
+  mark: Point,
+  flown: Crumb,
+  flight: ProofOnly<Flight>,
+) {
+  // It's told this crumb's own flight, mark and frame.
+  proved require frame >= 1 and frame == flight.phases.size and @has_flown(flight.up_to(frame - 1))
+  proved require identical(mark, flight.route.mark_at(frame)) and identical(flown, flight.crumb())
+
+  claim @has_flown(flight)
 
   // A fall is dated by the frame in which the crumb lands, and that never changes.
   claim if old @fate is :fell(_, _) {
@@ -60,76 +92,59 @@ fn Performer.finish_frame(edit self, frame: Size, mark: Point, flown: Crumb) {
   }
 }
 
-// Plays a frame for a duet, which is two performers, or one that's left over.
-fn play_frame(
-  edit duet: [Performer],
-  frame: Size,
-  marks: [Point],
-  phases: Phases,
-  edit scratch: Scratch,
-) {
-  require 1 <= duet.size <= 2, marks.size >= duet.size
-
-  // The crumbs feel the field of these phases, and no other.
-  claim before Field.sample(felt, _, _) { felt.phases == phases }
-  claim before Field.sample_both(felt, _, _) { felt.phases == phases }
-
-  field = Field(phases)
-  var first = copy duet[0].crumb
-  if duet.size == 1 {
-    first.fly(field, edit scratch)
-  } else {
-    var second = copy duet[1].crumb
-    crumb.fly_both(edit first, edit second, field, edit scratch)
-    duet[1].finish_frame(frame, marks[1], second)
-  }
-
-  duet[0].finish_frame(frame, marks[0], first)
-}
-
 // A crumb as it was after one frame.
 pub data Pose { position: Point, miss: F64, fate: Fate }
 
-// Two performers, or one that's left over, on their way through a batch of frames.
-type Duet {
-  first: Size,  // the index of its first performer
-  performers: List<Performer>,
-  frames_done: Size = 0,
-  poses: List<Pose> = [],  // for each of those frames, and then each performer
-} where 1 <= performers.size <= 2
-
-// A duet gives up its core after this many frames, so that duets finish a batch at about the same
-// time, however many cores they have to share.
-const turn_frames = 32
-
-// Makes room for the poses now, since memory that grows on many cores is slow to be reused.
-fn Duet.ready_for(take self, frame_count: Size) -> Duet {
-  @frames_done = 0
-  @poses.clear()
-  @poses.reserve(@performers.size * frame_count)
-  self
+pub spec fn Pose.is_that_of(self, flight: Flight) -> Bool {
+  opaque
+  identical(@position, flight.crumb().position)
+    and identical(@miss, flight.miss())
+    and @fate.is_that_of(flight)
 }
 
-// Plays the next few frames of a batch. `played` frames came before the batch.
-fn Duet.take_turn(edit self, dancers: [Dancer], played: Size, batch: [Phases]) {
-  frames = batch[@frames_done..].first_items(turn_frames)
-  first_frame = played + @frames_done + 1
-  var marks = [[Point.zero(); turn_frames]; 2], scratch = Scratch()
-  for i in 0..@performers.size {
-    dancers[@first + i].route.fill_marks(first_frame, edit marks[i])
+// Whether these are the poses after each of a flight's last frames.
+spec fn are_last_poses(poses: [Pose], flight: Flight) -> Bool {
+  poses.size <= flight.phases.size and every n, pose in poses {
+    pose.is_that_of(flight.up_to(flight.phases.size - poses.size + n + 1))
   }
+}
 
-  for n, phases in frames {
-    play_frame(edit @performers, first_frame + n, [marks[0][n], marks[1][n]], phases, edit scratch)
-    for each in @performers {
-      @poses.push(Pose { position: each.crumb.position, miss: each.miss, fate: each.fate })
+// Marks are worked out this many frames ahead.
+const run_frames = 32
+
+// Takes note of each frame of the crumb's track, which begins after `played` frames, and adds a
+// pose for it.
+fn Performer.follow(
+  edit self,
+  track: [Crumb],
+  route: Route,
+  played: Size,
+  edit poses: List<Pose>,
+  phases: ProofOnly<List<Phases>>,  // those frames, and then the track's
+) {
+  spec flight = Flight { route, phases }
+  proved require played <= phases.size and @has_flown(flight.up_to(played)) and poses.is_empty()
+  proved require duet.follows(track, phases[played..]) and identical(track[0], @crumb)
+
+  claim @has_flown(flight) and poses.size == track.size - 1 and are_last_poses(poses, flight)
+
+  var marks = [Point.zero(); run_frames]
+  for n, flown in track[1..] {
+    invariant @has_flown(flight.up_to(played + n)) and identical(@crumb, track[n])
+    invariant poses.size == n
+      and every k, pose in poses { pose.is_that_of(flight.up_to(played + k + 1)) }
+    invariant if n % run_frames != 0 {
+      every k in 0..run_frames {
+        identical(marks[k], route.mark_at(played + n - n % run_frames + k + 1))
+      }
     }
+
+    frame = played + n + 1
+    if n % run_frames == 0 { route.fill_marks(frame, edit marks) }
+    @finish_frame(frame, marks[n % run_frames], flown, proof_only(flight.up_to(frame)))
+    poses.push(Pose { position: @crumb.position, miss: @miss, fate: @fate })
   }
-
-  @frames_done += frames.size
 }
-
-type Agenda { waiting: Deque<Duet>, finished: List<Duet> = [] }
 
 // A batch has about this many poses. That's a millisecond or two of work, which is enough to make
 // up for waking the other cores, and it keeps the buffers small.
@@ -143,18 +158,37 @@ pub type Performance {
 
   // The number of frames in the latest batch, and each performer's pose after each of them.
   pub readonly latest_frames: Size = 0,
-  duets: List<Duet>,
+  poses: List<List<Pose>>,
+
+  pub readonly phases: ProofOnly<List<Phases>> = proof_only([]),  // every frame that's been played
 }
   claim @performers.size == @dance.dancers.size
+  claim @latest_frames <= @frames_played and @frames_played == @phases.size
+
+  // Each performer is what comes of flying its own dancer's crumb through just those frames.
+  claim every i, performer in @performers {
+    performer.has_flown(Flight { route: @dance.dancers[i].route, phases: @phases })
+  }
+
+  claim @poses.size == @performers.size
+  claim every i, poses in @poses {
+    poses.size == @latest_frames
+      and are_last_poses(poses, Flight { route: @dance.dancers[i].route, phases: @phases })
+  }
+
+pub spec fn Performance.flight(self, performer: Int) -> Flight {
+  require 0 <= performer < @performers.size
+
+  Flight { route: @dance.dancers[performer].route, phases: @phases }
+}
 
 // Each crumb begins at rest on its first mark.
 pub fn Performance.new(take dance: Dance) -> Performance {
-  performers = dance.marks(0).map(mark => Performer(mark))
-  duets = List.filled_by(performers.size.ceil_div(2), n => {
-    Duet { first: 2 * n, performers: copy performers.chunk_up_to(n, 2) }
-  })
+  claim identical(result.dance.value, dance) and result.phases == []
 
-  Performance { dance: Frozen.of(dance), performers, duets }
+  performers = dance.dancers.map(dancer => Performer(dancer.route))
+  poses = List.filled(performers.size, List<Pose>())
+  Performance { dance: Frozen.of(dance), performers, poses }
 }
 
 pub fn Performance.is_over(self) -> Bool { @frames_played >= @dance.frames }
@@ -169,39 +203,31 @@ pub fn Performance.batch_after(self, played: Size) -> Size {
   min(best, @dance.frames - played)
 }
 
-// Plays a batch of frames. Crumbs don't affect each other, so each duet can have a core to itself.
+// Plays a batch of frames.
 pub fn Performance.play(edit self, frames: [Phases]) {
   require 1 <= frames.size <= @dance.frames - @frames_played
 
   claim @frames_played == old @frames_played + frames.size
+  claim @phases == old @phases + frames and @latest_frames == frames.size
+  claim identical(@dance, old @dance)
 
-  var waiting = Deque<Duet>()
-  for duet in take replace(edit @duets, []) { waiting.push_back(duet.ready_for(frames.size)) }
-
+  tracks = duet.fly_all(@performers.map(performer => performer.crumb), frames)
   (dancers, played) = (@dance.dancers[..], @frames_played)
-  var agenda = parallel.work_through(
-    Agenda { waiting },
-    at_once: max(dancers.size, 1),
-    next: (edit agenda) => agenda.waiting.pop_front(),
-    run: (take duet) => {
-      duet.take_turn(dancers, played, frames)
-      duet
-    },
-    finish: (edit agenda, take duet) => {
-      if duet.frames_done < frames.size {
-        agenda.waiting.push_back(duet)
-      } else {
-        agenda.finished.push(duet)
-      }
-    },
-  )
-
-  @duets = take agenda.finished
-  @duets.sort_by(duet => duet.first)
-  for duet in @duets {
-    for i, performer in duet.performers { @performers[duet.first + i] = performer }
+  all: ProofOnly<List<Phases>> = proof_only(@phases + frames)
+  prove all[..played] == @phases and all[played..] == frames
+  for edit poses in @poses {
+    poses.clear()
+    poses.reserve(frames.size)
   }
 
+  edit performers = @performers[..]
+  edit poses = @poses[..]
+  parallel.each_index(performers.size, i => {
+    route = dancers[i].route
+    performers[i].follow(tracks[i], route, played, edit poses[i], all)
+  })
+
+  @phases = all
   @frames_played += frames.size
   @latest_frames = frames.size
 }
@@ -210,6 +236,7 @@ pub fn Performance.play(edit self, frames: [Phases]) {
 pub fn Performance.pose(self, performer: Size, frame: Size) -> Pose {
   require performer < @performers.size, frame < @latest_frames
 
-  duet = @duets[performer / 2]
-  duet.poses[frame * duet.performers.size + performer % 2]
+  claim result.is_that_of(@flight(performer).up_to(@frames_played - @latest_frames + frame + 1))
+
+  @poses[performer][frame]
 }

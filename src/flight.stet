@@ -1,0 +1,72 @@
+// What becomes of one crumb, alone in the field, as the array is sent one frame after another. This
+// is only for proofs. It has no batches, duets or cores, and performance.stet is proved to match
+// it.
+import ./crumb { Crumb }
+import ./device { Phases }
+import ./route { Route }
+
+// README.md's half a wavelength, in mm.
+const reach = 343_000.0 / 40_000.0 / 2.0
+
+// A dancer's route, and the phases of every frame so far.
+pub spec data Flight { route: Route, phases: List<Phases> }
+
+// The flight as it was after its first few frames.
+pub spec fn Flight.up_to(self, frames: Int) -> Flight {
+  require 0 <= frames <= @phases.size
+
+  Flight { route: @route, phases: @phases[..frames] }
+}
+
+// A crumb begins at rest on its first mark, and then flies each frame once, in order.
+pub spec fn Flight.crumb(self) -> Crumb {
+  decreases @phases.size
+
+  last = @phases.last() else return Crumb.at_rest(@route.mark_at(0))
+  @up_to(@phases.size - 1).crumb().after_frame(last)
+}
+
+// How far the crumb is from its mark.
+pub spec fn Flight.miss(self) -> F64 {
+  if @phases.is_empty() { 0.0 } else { (@crumb().position - @route.mark_at(@phases.size)).length() }
+}
+
+pub spec fn Flight.worst_miss(self) -> F64 {
+  decreases @phases.size
+
+  if @phases.is_empty() { 0.0 } else { max(@up_to(@phases.size - 1).worst_miss(), @miss()) }
+}
+
+pub spec fn Flight.is_in_trap(self) -> Bool { @miss() <= reach and not @crumb().is_on_floor() }
+
+// The first time that the crumb was out of its trap, if it ever was.
+pub spec fn Flight.left(self) -> Int? {
+  decreases @phases.size
+  claim (result is none) == every time in 0..=@phases.size { @up_to(time).is_in_trap() }
+  claim if result is some(left) {
+    0 <= left <= @phases.size
+      and not @up_to(left).is_in_trap()
+      and every time in 0..left { @up_to(time).is_in_trap() }
+  }
+
+  if not @phases.is_empty() and @up_to(@phases.size - 1).left() is some(earlier) { return earlier }
+  if @is_in_trap() { none } else { @phases.size }
+}
+
+// The first time that the crumb was on the floor, if it ever was.
+pub spec fn Flight.landed(self) -> Int? {
+  decreases @phases.size
+  claim (result is none)
+    == every time in 0..=@phases.size { not @up_to(time).crumb().is_on_floor() }
+  claim if result is some(landed) {
+    0 <= landed <= @phases.size
+      and @up_to(landed).crumb().is_on_floor()
+      and every time in 0..landed { not @up_to(time).crumb().is_on_floor() }
+  }
+
+  if not @phases.is_empty() and @up_to(@phases.size - 1).landed() is some(earlier) {
+    return earlier
+  }
+
+  if @crumb().is_on_floor() { @phases.size } else { none }
+}
