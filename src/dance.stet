@@ -39,6 +39,8 @@ pub fn Mistake.message(self) -> Text {
 }
 
 pub fn parse(bytes: [u8]) -> Dance {
+  claim if succeeds { result.source.bytes == bytes }
+
   source = bytes.utf8() else fail Mistake { line: none, problem: :not_utf8 }
   var dancers = List<Dancer>()
   for index, line in source.trim_prefix("\u{feff}").lines() {
@@ -56,6 +58,11 @@ pub fn parse(bytes: [u8]) -> Dance {
   longest = dancers.map(dancer => dancer.route.frames).max() else 0
   frames = Length.of(longest) else fail Mistake { line: none, problem: :nothing_to_do }
   Dance { source, dancers, frames }
+}
+
+// Whether a dance is just what its own choreography reads as.
+pub spec fn Dance.is_as_written(self) -> Bool {
+  identical(parse(@source) catch _ { return false }, self)
 }
 
 // Returns where each dancer should be after this many frames.

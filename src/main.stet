@@ -43,21 +43,30 @@ fn perform(file: cli.File, options: PerformOptions) -> Performance {
 
   var performance = Performance(choreography)
   with_trace(options.trace, add_trace => {
-    with_output(
-      options.save,
-      save => play_live(edit performance, options.trace is not none, save, add_trace),
-    )
+    with_output(options.save, save => {
+      _ = play_live(edit performance, options.trace is not none, save, add_trace)
+    })
   })
 
   performance
 }
 
+// For proofs, this returns all that was saved.
 fn play_live(
   edit performance: Performance,
   is_traced: Bool,
   save: fn([u8]) fails io.Error,
   add_trace: fn([u8]) fails Failure,
-) {
+) -> ProofOnly<List<u8>> {
+  require performance.frames_played == 0
+
+  // The whole dance is played, and the file that's saved is the recording of just those frames.
+  claim identical(performance.dance, old performance.dance)
+  claim if succeeds { performance.is_over() }
+  claim if succeeds {
+    result == recording.file_of(performance.dance.source, performance.phases)
+  }
+
   // What's handed on to be played is what's saved: the same phases, once each.
   claim before play_and_solve(_, played, _, _, _, _) {
     last Writer.add_frames(_, saved, _) returned _ and saved == played
@@ -70,6 +79,9 @@ fn play_live(
   var frames = List<Phases>(), next_frames = List<Phases>(), rows = List<u8>()
   solver.solve_batch(performance.dance.value, 0, performance.batch_after(0), edit frames)
   while not performance.is_over() {
+    invariant identical(performance.dance, old performance.dance)
+    invariant writer.has_written(performance.dance.source, performance.phases)
+
     writer.add_frames(frames, save)
     play_and_solve(edit performance, frames, is_traced, edit rows, edit solver, edit next_frames)
     add_trace(rows)
@@ -89,6 +101,8 @@ fn play_and_solve(
   edit next_frames: List<Phases>,
 ) {
   claim performance.frames_played == old performance.frames_played + frames.size
+  claim performance.phases == old performance.phases + frames
+  claim identical(performance.dance, old performance.dance)
 
   (choreography, solved) = (performance.dance, performance.frames_played + frames.size)
   count = performance.batch_after(solved)
@@ -125,6 +139,16 @@ fn play_saved(
   is_traced: Bool,
   add_trace: fn([u8]) fails Failure,
 ) -> Performance {
+  proved require recording.is_unread(input)
+
+  // It only succeeds if the file is the recording of just the dance and the frames that it played.
+  claim if succeeds { result.is_over() and result.dance.value.is_as_written() }
+  claim every contents: List<u8> {
+    if succeeds and io.holds(input.name, contents) {
+      contents == recording.file_of(result.dance.source, result.phases)
+    }
+  }
+
   // A replay plays the phases that it reads, and only succeeds if the checksum was right.
   claim before Performance.play(_, played) {
     last Reader.next_frames returned read and read == played
@@ -136,6 +160,12 @@ fn play_saved(
   var (reader, choreography) = Reader.begin(input)
   var performance = Performance(choreography), rows = List<u8>()
   while not performance.is_over() {
+    invariant performance.dance.value.is_as_written() and reader.name() == old input.name
+    invariant reader.has_read(performance.dance.source, performance.phases)
+    invariant every contents: List<u8> {
+      if io.holds(reader.name(), contents) { reader.is_in(contents) }
+    }
+
     performance.play(reader.next_frames(performance.batch_after(performance.frames_played)))
     if is_traced {
       report.trace_rows(performance, edit rows)

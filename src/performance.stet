@@ -163,7 +163,7 @@ pub type Performance {
   pub readonly phases: ProofOnly<List<Phases>> = proof_only([]),  // every frame that's been played
 }
   claim @performers.size == @dance.dancers.size
-  claim @latest_frames <= @frames_played and @frames_played == @phases.size
+  claim @latest_frames <= @frames_played <= @dance.frames and @frames_played == @phases.size
 
   // Each performer is what comes of flying its own dancer's crumb through just those frames.
   claim every i, performer in @performers {

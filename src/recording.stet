@@ -10,6 +10,7 @@
 // one.
 import crc
 import io
+import system
 import ./dance { Dance }
 import ./device { Phase, Phases, transducer_count }
 
@@ -24,7 +25,24 @@ pub table Damage   | message: Str {
   trailing_bytes   | "there's more data after the end of the recording"
 }
 
+// The whole of a recording, as it's laid out above.
+pub spec fn file_of(source: Str, frames: [Phases]) -> [u8] {
+  body = body_of(source, frames)
+  body + crc.crc32_of(0, body).le_bytes()
+}
+
+spec fn body_of(source: Str, frames: [Phases]) -> [u8] {
+  signature
+    + u64(source.size).le_bytes()
+    + source.bytes
+    + frames.flat_map(phases => bytes_of(phases))
+}
+
+spec fn bytes_of(phases: Phases) -> [u8] { phases.map(phase => u8(phase)) }
+
 fn encode_frame(phases: Phases) -> [u8; transducer_count] {
+  claim result == bytes_of(phases)
+
   // A frame reads back as just what was saved.
   claim decode_frame(result) == phases
 
@@ -42,15 +60,25 @@ fn decode_frame(bytes: [u8]) -> Phases? {
     every t in 0..transducer_count { phases[t] == bytes[t] }
   }
 
+  claim if result is some(phases) { bytes == bytes_of(phases) }
+
   var phases: Phases = [0; transducer_count]
   for t in 0..transducer_count { phases[t] = try Phase.of(bytes[t]) }
   phases
 }
 
 // Each method passes the next bytes of the recording to `add`.
-pub unique type Writer { checksum: u32 = 0 }
+pub unique type Writer { checksum: u32 = 0, written: ProofOnly<List<u8>> = proof_only([]) }
+  claim @checksum == crc.crc32_of(0, @written)
+
+// Whether it has written this choreography and these frames, and nothing else.
+pub spec fn Writer.has_written(self, source: Str, frames: [Phases]) -> Bool {
+  @written == body_of(source, frames)
+}
 
 pub fn Writer.begin<E>(choreography: Dance, add: fn([u8]) fails E) -> Writer {
+  claim if succeeds { result.written == body_of(choreography.source, []) }
+
   var writer = Writer {}
   writer.write(concat([signature, u64(choreography.source.size).le_bytes()]), add)
   writer.write(choreography.source, add)
@@ -58,20 +86,63 @@ pub fn Writer.begin<E>(choreography: Dance, add: fn([u8]) fails E) -> Writer {
 }
 
 pub fn Writer.add_frames<E>(edit self, frames: [Phases], add: fn([u8]) fails E) {
-  for phases in frames { @write(encode_frame(phases), add) }
+  claim if succeeds {
+    @written == old @written + frames.flat_map(phases => bytes_of(phases))
+  }
+
+  for n, phases in frames {
+    invariant @written == old @written + frames[..n].flat_map(each => bytes_of(each))
+
+    @write(encode_frame(phases), add)
+  }
 }
 
-pub fn Writer.finish<E>(take self, add: fn([u8]) fails E) { add(@checksum.le_bytes()) }
+// For proofs, this returns all that was written.
+pub fn Writer.finish<E>(take self, add: fn([u8]) fails E) -> ProofOnly<List<u8>> {
+  claim if succeeds { result == @written + crc.crc32_of(0, @written).le_bytes() }
+
+  @write(@checksum.le_bytes(), add)
+  @written
+}
 
 fn Writer.write<E>(edit self, bytes: [u8], add: fn([u8]) fails E) {
+  claim @written == old @written + bytes
+
   @checksum = crc.crc32(@checksum, bytes)
+  @written = proof_only(@written + bytes)
   add(bytes)
 }
 
 // Nothing that this returns can be trusted until `finish` has succeeded.
-pub type Reader { input: io.Reader, checksum: u32 = 0 }
+pub type Reader { input: io.Reader, checksum: u32 = 0, seen: ProofOnly<List<u8>> = proof_only([]) }
+  claim @checksum == crc.crc32_of(0, @seen)
+
+// Whether it has read this choreography and these frames, and nothing else.
+pub spec fn Reader.has_read(self, source: Str, frames: [Phases]) -> Bool {
+  @seen == body_of(source, frames)
+}
+
+// Whether all that it has read is the start of a file with these contents.
+pub spec fn Reader.is_in(self, contents: [u8]) -> Bool {
+  @input.end == system.no_limit and @input.position() == @seen.size and @seen.is_prefix_of(contents)
+}
+
+pub spec fn Reader.name(self) -> Str { @input.name }
+
+pub spec fn is_unread(input: io.Reader) -> Bool {
+  input.position() == 0 and input.end == system.no_limit
+}
 
 pub fn Reader.begin(take input: io.Reader) -> (Reader, Dance) {
+  claim if succeeds {
+    result.0.has_read(result.1.source, []) and result.1.is_as_written()
+  }
+
+  claim if succeeds { result.0.name() == input.name }
+  claim every contents: List<u8> {
+    if succeeds and is_unread(input) and io.holds(input.name, contents) { result.0.is_in(contents) }
+  }
+
   var reader = Reader { input }
   start = reader.read(signature.size) catch Damage(_) { fail Damage.not_a_recording }
   if start != signature { fail Damage.not_a_recording }
@@ -84,10 +155,24 @@ pub fn Reader.begin(take input: io.Reader) -> (Reader, Dance) {
 
 pub fn Reader.next_frames(edit self, count: Size) -> List<Phases> {
   claim if succeeds { result.size == count }
+  claim if succeeds {
+    @seen == old @seen + result.flat_map(phases => bytes_of(phases))
+  }
+
+  claim @name() == (old self).name()
+  claim every contents: List<u8> {
+    if succeeds and io.holds(@name(), contents) and (old self).is_in(contents) { @is_in(contents) }
+  }
 
   var frames = List<Phases>()
   frames.reserve(count)
   for _ in 0..count {
+    invariant @seen == old @seen + frames.flat_map(phases => bytes_of(phases))
+    invariant @name() == (old self).name()
+    invariant every contents: List<u8> {
+      if io.holds(@name(), contents) and (old self).is_in(contents) { @is_in(contents) }
+    }
+
     frames.push(decode_frame(@read(transducer_count)) else fail Damage.bad_phase)
   }
 
@@ -95,15 +180,28 @@ pub fn Reader.next_frames(edit self, count: Size) -> List<Phases> {
 }
 
 pub fn Reader.finish(edit self) {
+  claim every contents: List<u8> {
+    if succeeds and io.holds((old self).name(), contents) and (old self).is_in(contents) {
+      contents == old @seen + crc.crc32_of(0, old @seen).le_bytes()
+    }
+  }
+
   expected = @checksum
   if @read(4).load_le32(0) != expected { fail Damage.bad_checksum }
   if @input.fill(1) > 0 { fail Damage.trailing_bytes }
 }
 
 fn Reader.read(edit self, size: Size) -> List<u8> {
+  claim if succeeds { result.size == size and @seen == old @seen + result }
+  claim @name() == (old self).name()
+  claim every contents: List<u8> {
+    if succeeds and io.holds(@name(), contents) and (old self).is_in(contents) { @is_in(contents) }
+  }
+
   if @input.fill(size) < size { fail Damage.cut_short }
   bytes = copy @input.buffered()[..size]
   @input.skip(size)
   @checksum = crc.crc32(@checksum, bytes)
+  @seen = proof_only(@seen + bytes)
   bytes
 }

@@ -18,7 +18,7 @@ fn written(frames: [Phases]) -> List<u8> {
   var bytes = List<u8>()
   var writer = Writer.begin(dance.parse(two_frames), part => bytes.extend(part))
   writer.add_frames(frames, part => bytes.extend(part))
-  writer.finish(part => bytes.extend(part))
+  _ = writer.finish(part => bytes.extend(part))
   bytes
 }
 
