@@ -32,6 +32,8 @@ ReplayOptions is cli.Cli { trace as "--trace FILE" }
 type Failure = bad_input(Text) | lost_output(Text)
 
 fn perform(file: cli.File, options: PerformOptions) -> Performance {
+  claim if succeeds { result.dance.value.is_as_written() }
+
   refuse_overlap(file, options.save)
   refuse_overlap(file, options.trace)
   if options.save is some(saved) { refuse_overlap(saved, options.trace) }
@@ -175,6 +177,26 @@ fn play_saved(
 
   reader.finish()
   performance
+}
+
+// A replay of a live run's recording leaves every crumb just as that run did. Apart from the
+// length, the requirements are what `perform`, `play_live` and `play_saved` claim.
+pub proof fn replay_is_the_same(live: Performance, again: Performance) {
+  require live.frames_played <= 1 << 48, again.frames_played <= 1 << 48  // over 8,000 years
+  require live.dance.value.is_as_written(), again.dance.value.is_as_written()
+  require recording.file_of(live.dance.source, live.phases)
+    == recording.file_of(again.dance.source, again.phases)
+
+  claim identical(again.dance.value, live.dance.value) and again.phases == live.phases
+  claim identical(again.performers, live.performers)
+
+  recording.file_is_unambiguous(live.dance.source, live.phases, again.dance.source, again.phases)
+  prove identical(again.dance.value, live.dance.value)
+  prove every i, performer in live.performers { identical(again.performers[i], performer) } by {
+    prove identical(again.flight(i), live.flight(i))
+    unfold performer.has_flown(live.flight(i))
+    unfold again.performers[i].has_flown(live.flight(i))
+  }
 }
 
 // Gives `play` a function that adds rows to the trace, if there is one.

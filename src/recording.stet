@@ -8,6 +8,8 @@
 //
 // It's written and read a few frames at a time, so a long one needs no more memory than a short
 // one.
+part proofs/recording
+
 import crc
 import io
 import system
@@ -32,11 +34,10 @@ pub spec fn file_of(source: Str, frames: [Phases]) -> [u8] {
 }
 
 spec fn body_of(source: Str, frames: [Phases]) -> [u8] {
-  signature
-    + u64(source.size).le_bytes()
-    + source.bytes
-    + frames.flat_map(phases => bytes_of(phases))
+  signature + u64(source.size).le_bytes() + source.bytes + all_bytes_of(frames)
 }
+
+spec fn all_bytes_of(frames: [Phases]) -> [u8] { frames.flat_map(phases => bytes_of(phases)) }
 
 spec fn bytes_of(phases: Phases) -> [u8] { phases.map(phase => u8(phase)) }
 
@@ -86,12 +87,10 @@ pub fn Writer.begin<E>(choreography: Dance, add: fn([u8]) fails E) -> Writer {
 }
 
 pub fn Writer.add_frames<E>(edit self, frames: [Phases], add: fn([u8]) fails E) {
-  claim if succeeds {
-    @written == old @written + frames.flat_map(phases => bytes_of(phases))
-  }
+  claim if succeeds { @written == old @written + all_bytes_of(frames) }
 
   for n, phases in frames {
-    invariant @written == old @written + frames[..n].flat_map(each => bytes_of(each))
+    invariant @written == old @written + all_bytes_of(frames[..n])
 
     @write(encode_frame(phases), add)
   }
@@ -155,9 +154,7 @@ pub fn Reader.begin(take input: io.Reader) -> (Reader, Dance) {
 
 pub fn Reader.next_frames(edit self, count: Size) -> List<Phases> {
   claim if succeeds { result.size == count }
-  claim if succeeds {
-    @seen == old @seen + result.flat_map(phases => bytes_of(phases))
-  }
+  claim if succeeds { @seen == old @seen + all_bytes_of(result) }
 
   claim @name() == (old self).name()
   claim every contents: List<u8> {
@@ -167,7 +164,7 @@ pub fn Reader.next_frames(edit self, count: Size) -> List<Phases> {
   var frames = List<Phases>()
   frames.reserve(count)
   for _ in 0..count {
-    invariant @seen == old @seen + frames.flat_map(phases => bytes_of(phases))
+    invariant @seen == old @seen + all_bytes_of(frames)
     invariant @name() == (old self).name()
     invariant every contents: List<u8> {
       if io.holds(@name(), contents) and (old self).is_in(contents) { @is_in(contents) }
