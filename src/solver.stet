@@ -115,6 +115,9 @@ fn Bank.new(first_trap: Int) -> Bank {
 pub fn Solver.solve(edit self, marks: [Point]) -> Phases {
   require marks.size == @aimed.size
 
+  // However many iterations there are, each board's propagation terms are worked out only once.
+  claim sound.aim.calls.size <= 2
+
   // A trap that stays where it was keeps its terms.
   @moved.clear()
   for trap, mark in marks {
