@@ -193,7 +193,11 @@ pub fn Performance.new(take dance: Dance) -> Performance {
 
 pub fn Performance.is_over(self) -> Bool { @frames_played >= @dance.frames }
 
-pub fn Performance.is_flawless(self) -> Bool { @performers.all(each => each.fate is :held) }
+pub fn Performance.is_flawless(self) -> Bool {
+  claim result == every i in 0..@performers.size { @flight(i).left() is none }
+
+  @performers.all(each => each.fate is :held)
+}
 
 // Returns how many frames are best played together after the first `played`. It's 0 at the end.
 pub fn Performance.batch_after(self, played: Size) -> Size {

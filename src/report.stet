@@ -1,20 +1,62 @@
 // Puts a performance into words.
 import unicode
 import ./device
+import ./flight { Flight }
 import ./performance { Fate, Performance, Performer }
 
 pub fn summary(performance: Performance) -> Text {
-  var rows = List<List<Text>>()
-  for i, performer in performance.performers {
-    rows.push([performance.dance.dancers[i].name, verdict(performer.fate), details(performer)])
-  }
-
   frames = performance.frames_played
   held = performance.performers.count(performer => performer.fate is :held)
   cast = performance.performers.size.with_noun("crumb", "crumbs")
-  unicode.format_table(rows, [])
+  unicode.format_table(cast_rows(performance), [])
     + "{held} of {cast} held through {frames.with_noun("frame", "frames")} ({seconds(frames)} s).\n"
 }
+
+// Returns each dancer's name, and what became of its crumb.
+fn cast_rows(performance: Performance) -> List<List<Text>> {
+  claim result.size == performance.dance.dancers.size
+  claim every i, row in result {
+    tells_of(row, performance.dance.dancers[i].name, performance.flight(i))
+  }
+
+  var rows = List<List<Text>>()
+  for i, performer in performance.performers {
+    invariant rows.size == i
+    invariant every k, row in rows {
+      tells_of(row, performance.dance.dancers[k].name, performance.flight(k))
+    }
+
+    row: List<Text> = [
+      performance.dance.dancers[i].name,
+      verdict(performer.fate),
+      details(performer),
+    ]
+    prove tells_of(row, performance.dance.dancers[i].name, performance.flight(i)) by {
+      unfold performer.has_flown(performance.flight(i))
+    }
+
+    rows.push(row)
+  }
+
+  rows
+}
+
+// Whether a row has this name, the right word for this flight, and the times of its mishaps.
+spec fn tells_of(row: [Text], name: Str, flight: Flight) -> Bool {
+  [who, word, rest] = row else return false
+  who == name and match (flight.left(), flight.landed()) {
+    (none, none) => word == "held"
+    (some(left), none) => word == "strayed" and rest.bytes.starts_with(leaving(left))
+    (some(left), some(landed)) => word == "fell" and rest.bytes == leaving(left) + landing(landed)
+    (none, some(_)) => false
+  }
+}
+
+spec fn leaving(time: Int) -> [u8] { "left its trap at " + seconds_of(time) + " s" }
+
+spec fn landing(time: Int) -> [u8] { " and hit the floor at " + seconds_of(time) + " s" }
+
+spec fn seconds_of(frames: Int) -> [u8] { (F64(frames) / 1000.0).to_fixed(3).bytes }
 
 table verdict(fate: Fate) -> Str {
   :held       => "held"
