@@ -83,6 +83,7 @@ pub fn fly_both(edit first: Crumb, edit second: Crumb, field: Field, edit scratc
   claim if (old second).is_on_floor() { identical(second, old second) }
 
   for done in 0..steps_per_frame {
+    // Neither crumb's steps depend on the other's.
     invariant identical(first, (old first).after_steps(field.phases, done))
     invariant identical(second, (old second).after_steps(field.phases, done))
 

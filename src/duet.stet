@@ -35,10 +35,6 @@ pub fn fly_all(crumbs: [Crumb], frames: [Phases]) -> List<Track> {
 
     if not duet.is_done() or duet.batch.value != frames { panic("a duet didn't fly this batch") }
     for track in take duet.tracks {
-      invariant every i, done in tracks {
-        i < crumbs.size and follows(done, frames) and identical(done[0], crumbs[i])
-      }
-
       if not track[0].is_exactly(crumbs[tracks.size]) { panic("a duet flew the wrong crumb") }
       tracks.push(track)
     }

@@ -115,8 +115,10 @@ simd fn Field.sample_in<n>(self, points: [Point; 2], edit scratch: Scratch) -> [
     invariant sights.has_ray(set, ray) and sights.has_directions(set, scratch.sets[set].along)
     invariant sights.has_span(set + 1, span) and sights.has_path(set + 2, path)
     invariant every done in 0..set { query.has_waves(done, scratch.sets[done]) }
+
+    // Each lane has summed its own column of transducers, as far as this set.
     invariant query.has_sums(:re, set * (width / n), re_sums)
-    invariant query.has_sums(:im, set * (width / n), im_sums)
+      and query.has_sums(:im, set * (width / n), im_sums)
 
     spec (this_ray, re_before, im_before) = (ray, re_sums, im_sums)
     pressure = ray.pressure()
@@ -144,8 +146,6 @@ simd fn Field.sample_in<n>(self, points: [Point; 2], edit scratch: Scratch) -> [
   prove query.has_flow(:re, p_re, flow_re) and query.has_flow(:im, p_im, flow_im)
   var push_sums = [[F32(0); n]; 4]
   for set, waves in scratch.sets[..set_count] {
-    invariant query.has_sums(:push, set * (width / n), push_sums)
-
     spec before = push_sums
     push = wide_of(k => {
       plus_along(p_re, flow_re, waves, k) * waves.im[k]
@@ -153,7 +153,6 @@ simd fn Field.sample_in<n>(self, points: [Point; 2], edit scratch: Scratch) -> [
     })
 
     add_moments(edit push_sums, push, waves)
-    proof pushes_are_right(query, waves, p_re, flow_re, p_im, flow_im, push)
     proof set_adds_up(query, :push, set, push, waves, before, push_sums)
   }
 

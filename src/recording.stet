@@ -164,12 +164,6 @@ pub fn Reader.next_frames(edit self, count: Size) -> List<Phases> {
   var frames = List<Phases>()
   frames.reserve(count)
   for _ in 0..count {
-    invariant @seen == old @seen + all_bytes_of(frames)
-    invariant @name() == (old self).name()
-    invariant every contents: List<u8> {
-      if io.holds(@name(), contents) and (old self).is_in(contents) { @is_in(contents) }
-    }
-
     frames.push(decode_frame(@read(transducer_count)) else fail Damage.bad_phase)
   }
 

@@ -21,19 +21,12 @@ fn cast_rows(performance: Performance) -> List<List<Text>> {
 
   var rows = List<List<Text>>()
   for i, performer in performance.performers {
-    invariant rows.size == i
-    invariant every k, row in rows {
-      tells_of(row, performance.dance.dancers[k].name, performance.flight(k))
-    }
-
     row: List<Text> = [
       performance.dance.dancers[i].name,
       verdict(performer.fate),
       details(performer),
     ]
-    prove tells_of(row, performance.dance.dancers[i].name, performance.flight(i)) by {
-      unfold performer.has_flown(performance.flight(i))
-    }
+    prove tells_of(row, performance.dance.dancers[i].name, performance.flight(i))
 
     rows.push(row)
   }

@@ -90,8 +90,6 @@ pub fn Route.fill_marks(self, first: Size, edit marks: [Point]) {
 
   var done: Size = 0
   while done < marks.size and first + done < @frames {
-    invariant done <= marks.size and every i in 0..done { identical(marks[i], @mark_at(first + i)) }
-
     leg = @leg_at(first + done)
     elapsed = first + done - leg.first_frame
     end = min(marks.size, done + leg.frames - elapsed)

@@ -120,33 +120,6 @@ pub inline fn Ray.pressure(self) -> Pressure {
   cos = series(cos_series, squared)
   twice_amplitude = wide_of(k => @twice_peak[k] * directivity[k])
   sin = wide_of(k => @half_angle[k] * sinc[k])
-  prove every k in 0..width { identical(u[k], @sin_squared[k] * piston_scale) }
-  prove every k in 0..width {
-    identical(
-      twice_amplitude[k],
-      @twice_peak[k] * direct.series(directivity_series, @sin_squared[k] * piston_scale),
-    )
-  }
-
-  prove every k in 0..width {
-    identical(sin[k], @half_angle[k] * direct.series(sinc_series, @half_angle[k] * @half_angle[k]))
-  }
-
-  prove every k in 0..width {
-    identical(cos[k], direct.series(cos_series, @half_angle[k] * @half_angle[k]))
-  }
-
-  prove every k in 0..width {
-    identical(
-      vec2(
-        twice_amplitude[k] * sin[k].mul_add(-sin[k], 0.5),
-        twice_amplitude[k] * (sin[k] * cos[k]),
-      ),
-      direct.pressure(@lane(k)),
-    )
-  } by {
-    unfold direct.pressure(@lane(k))
-  }
 
   Pressure {
     re: wide_of(k => twice_amplitude[k] * sin[k].mul_add(-sin[k], 0.5)),

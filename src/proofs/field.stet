@@ -141,13 +141,6 @@ proof fn lane_adds_up<n>(
     lane_adds_up(query, part, set, values, waves, moment, k, parts - 1)
     at = (parts - 1) * n + k
     prove transducer<n>(set, at) == (set * (width / n) + parts - 1) * lanes + k % lanes
-    prove identical(query.point(at), query.point(k))
-    prove identical(query.term(part, at), query.term(part, k))
-    prove identical(
-      waves.lane(at),
-      direct.wave(query.phases, query.point(k), transducer<n>(set, at)),
-    )
-    prove identical(values[at], direct.value(query.term(part, k), waves.lane(at)))
   }
 }
 
@@ -196,8 +189,6 @@ proof fn sums_are_complete<n>(query: Query<n>, part: Part, sums: [[F32; n]; 4]) 
         direct.total(query.phases, query.point(k), query.term(part, k), moment),
       )
     }
-  } by {
-    cases k < lanes
   }
 }
 
@@ -227,13 +218,6 @@ proof fn waves_are_right<n>(
   require sights.has_directions(set, waves.along), waves.are_turned<n>(pressure, query.phases, set)
 
   claim query.has_waves(set, waves)
-
-  prove every k in 0..width {
-    identical(waves.lane(k), direct.wave(query.phases, query.point(k), transducer<n>(set, k)))
-  } by {
-    prove identical(sights.way(set, k), direct.path_from(transducer<n>(set, k), query.point(k)))
-    unfold direct.wave(query.phases, query.point(k), transducer<n>(set, k))
-  }
 }
 
 // Whether each lane has one part of its own point's p and -1.5 g.
@@ -244,33 +228,5 @@ spec fn Query.has_flow<n>(self, part: Part, p: [F32; n], flow: [[F32; n]; 3]) ->
       and identical(flow[0][k], sums[1] * -1.5)
       and identical(flow[1][k], sums[2] * -1.5)
       and identical(flow[2][k], sums[3] * -1.5)
-  }
-}
-
-proof fn pushes_are_right<n>(
-  query: Query<n>,
-  waves: Waves,
-  p_re: [F32; n],
-  flow_re: [[F32; n]; 3],
-  p_im: [F32; n],
-  flow_im: [[F32; n]; 3],
-  push: Wide,
-) {
-  require n == lanes or n == both_lanes
-  require query.has_flow(:re, p_re, flow_re), query.has_flow(:im, p_im, flow_im)
-  require every k in 0..width {
-    identical(
-      push[k],
-      plus_along(p_re, flow_re, waves, k) * waves.im[k]
-        - plus_along(p_im, flow_im, waves, k) * waves.re[k],
-    )
-  }
-
-  claim query.has_values(:push, waves, push)
-
-  prove every k in 0..width {
-    identical(push[k], direct.value(query.term(:push, k), waves.lane(k)))
-  } by {
-    prove identical(query.point(k % n), query.point(k))
   }
 }

@@ -29,14 +29,9 @@ pub proof fn file_is_unambiguous(
   (body, other_body) = (body_of(source, frames), body_of(other_source, others))
   prove body.size == other_body.size
   prove body == file_of(source, frames)[..body.size]
-  prove other_body == file_of(other_source, others)[..body.size]
   prove body[8..16] == u64(source.size).le_bytes()
     and other_body[8..16] == u64(other_source.size).le_bytes()
   prove source.size == other_source.size
-  start = 16 + source.size
-  prove body[16..start] == source.bytes and other_body[16..start] == other_source.bytes
-  prove body[start..] == all_bytes_of(frames)
-  prove other_body[start..] == all_bytes_of(others)
   frames_are_unambiguous(frames, others)
 }
 
@@ -54,12 +49,5 @@ proof fn frames_are_unambiguous(frames: [Phases], others: [Phases]) {
     prove bytes == bytes_of(others[0]) + all_bytes_of(others[1..])
   }
 
-  if frames.size > 0 and others.size > 0 {
-    prove bytes[..transducer_count] == bytes_of(frames[0])
-      and bytes[..transducer_count] == bytes_of(others[0])
-    prove every t in 0..transducer_count { frames[0][t] == bytes[t] and others[0][t] == bytes[t] }
-    prove bytes[transducer_count..] == all_bytes_of(frames[1..])
-    prove bytes[transducer_count..] == all_bytes_of(others[1..])
-    frames_are_unambiguous(frames[1..], others[1..])
-  }
+  if frames.size > 0 and others.size > 0 { frames_are_unambiguous(frames[1..], others[1..]) }
 }
