@@ -64,34 +64,57 @@ slow/show.awk prints a two-minute show for eight crumbs. On four otherwise idle 
 | | Time | Peak memory | On one core | With only AVX2 |
 |-|-|-|-|-|
 | `perform --save --trace` | 1.1 s | 4.4 MB | 3.2 s | 1.8 s |
-| `replay` | 0.56 s | 3.1 MB | 2.0 s | 1.1 s |
+| `replay` | 0.56 s | 3.3 MB | 2.0 s | 1.1 s |
 
 Over half of that memory is the program's own code. Each frame is solved from the one before, so
 more cores wouldn't make this show faster.
 
 ## What's proved, and what's tested
 
+The proofs compare the fast code with two plain descriptions: src/direct.stet for the field, and
+src/flight.stet for one crumb's flight. They're about runs that finish, and they trust Stet's library.
+
 Proved:
-- A frame is only played or saved as 512 phases that are each one of the 32 steps. Their type allows
-  nothing else. A saved frame is refused just when it has a byte that isn't a step.
-- While a crumb flies through a frame, the only field that's sampled is the one made from that
-  frame's rounded phases. The sums that sample it are only tested.
-- A live run hands on for playing each batch of frames that it hands to the recording, and a replay
-  each batch that it reads. That every crumb then flies each of those frames, in order, is only tested.
-- A frame's bytes decode to the phases that were encoded. The rest of the file is only tested.
-- A crumb is marked as fallen just when it's on the floor, and the time of its fall never changes. A
-  frame only leaves it marked as held if it's within reach of the mark that it was given. That each
-  crumb is given the right mark and time, and the report's wording, are only tested.
+- **Phases.** A frame is only played or saved as 512 phases that are each one of the 32 steps. Their
+  type allows nothing else. That they're good phases for the dance is only tested.
+- **The field.** Each sample is, to the last bit, a direct sum in F32 of every transducer's wave at
+  its rounded phase, whether it's taken alone or with another. That sum shares the code's constants
+  and series, so how close it is to the exact physics is only tested.
+- **Flights.** Each crumb starts on its own first mark, and flies every frame that's played, once and
+  in order. Each step takes the force of that frame's phases at the crumb's own position. Batches,
+  cores and the crumb that it's paired with make no difference. The formulas for a step and for a
+  mark along a move are only tested.
+- **Fates.** A crumb has held just if it was in its trap after every frame, and has fallen just if it
+  reached the floor. The times are those of the first frame that left it out of its trap, and the
+  first that left it on the floor.
+- **The report.** Each dancer's row has its own name, and the verdict and times of its own flight.
+  The positions, misses and states that are handed to the trace come from that same flight. The
+  report's distances, last line and layout, the trace's text and the exit code are only tested.
+- **Saving.** A live run plays the whole dance, and its writer passes on exactly the recording of the
+  frames that were played. Getting those bytes into the file is only tested.
+- **Replaying.** If its file doesn't change meanwhile, a replay only succeeds when that file is
+  exactly the recording of what it played, with the right checksum. A replay of a live run's
+  recording leaves each crumb in the same place, with the same fate. That a good recording is
+  accepted is only tested, and damage that leaves a valid recording can't be noticed.
+- **Reuse.** The solver works out propagation terms at most twice a frame, since there are two boards,
+  and not in each iteration.
+
+Checked at run time:
+- A proof can't see through the library's scheduler, which shares the crumbs among the cores. So after
+  each batch, the program checks that every crumb came back, from the right start and through the
+  right frames, and stops if not. The proof about flights rests on that check.
 
 Tested:
 - The tolerances above, against a separate plain version in F64, on generated points and phases.
 - At sample points around a trap, the simplified force differs from Gor'kov's full one by under 3% of
   the trap's strongest force, or under 6% next to a board.
+- Choreography is read as it's described above, and mistakes in it are refused.
 - Rounding picks the nearest step, the solver makes traps, gentle dances stay up and lurches don't.
 - The solver, the field and the flight agree to the last bit with the simpler code that they
   replaced, which is in src/original.tests. The sample dances' phases and traces have fixed checksums.
 - A replay gives the same report and trace, byte for byte.
-- Recordings that are cut short or damaged are refused. Their checksum is checked on every replay.
+- Recordings that are cut short or have a bit flipped are refused.
+- Six crumbs for 6,000 frames take under 3 s of processor time, live or in a replay (test/speed.sh).
 
-`PROGRAM=tmp/crumbs slow/speed.sh` checks the speed, and flies a twenty-minute dance.
+`PROGRAM=tmp/crumbs slow/speed.sh` flies a twenty-minute dance and a crowd of 400.
 slow/show.sh times the two-minute show, and checks its output.
