@@ -1,7 +1,9 @@
 // These tests run the real main on a simulated machine.
 import crc
+import file_details
 import server/scenarios {
-  CommandResult, check_all_or_nothing, read_file, read_file_bytes, run_command, write_file,
+  CommandResult, check_all_or_nothing, main_host, read_file, read_file_bytes, run_command,
+  write_file,
 }
 
 const calm = "dancer Odette at 0 0 0\nhold 3ms\n"
@@ -152,6 +154,22 @@ test "a trace can't replace another file of the command's" with scenarios {
     )
     outcome = run_command(arguments)
     expect outcome.exit_code == 2 and outcome.stderr.contains("would overwrite")
+  })
+}
+
+fn make_link(target: Path, at: Path) {
+  main_host().edit_disk(disk => {
+    with Fs, Disk, FileInfo, FileControl = edit disk {
+      file_details.make_symlink(target, at) catch e { panic("{e}") }
+    }
+  })
+}
+
+test "a trace can't replace the recording through a link to where it will be" with scenarios {
+  with_tool(() => {
+    make_link("show", "latest")
+    expect run_command("perform calm --save show --trace latest")
+      == CommandResult { exit_code: 2, stderr: "crumbs: latest would overwrite show\n" }
   })
 }
 
