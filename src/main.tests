@@ -173,6 +173,47 @@ test "a trace can't replace the recording through a link to where it will be" wi
   })
 }
 
+// Ways to name a file, each with the file that it leads to once `make_aliases` has run.
+const aliases: List<(Text, Text)> = [
+  ("to_calm", "calm"),
+  ("show", "show"),
+  ("to_show", "show"),
+  ("to_here/show", "show"),
+  ("sub/to_link", "show"),
+  ("sub/show", "sub/show"),
+  ("sub/to_show", "sub/show"),
+]
+
+fn make_aliases() {
+  write_file("sub/other", "")
+  make_link("calm", "to_calm")
+  make_link("show", "to_show")
+  make_link(".", "to_here")
+  make_link("../to_show", "sub/to_link")
+  make_link("show", "sub/to_show")
+}
+
+test "outputs are refused just if they share a file, however it's named" with scenarios {
+  with_tool(() => {
+    make_aliases()
+    earlier: Text? = each(none, "an earlier show")
+    if earlier is some(text) { write_file("show", text) }
+
+    (save, saved_file) = each(aliases)
+    (trace, traced_file) = each(aliases)
+    outcome = run_command("perform calm --save {save} --trace {trace}")
+    expect read_file("calm") == calm
+    if saved_file == traced_file or saved_file == "calm" or traced_file == "calm" {
+      expect outcome.exit_code == 2 and outcome.stderr.contains("would overwrite")
+      expect read_file("show") == earlier and read_file("sub/show") is none
+    } else {
+      expect outcome.exit_code == 0
+      expect bytes_of(saved_file).starts_with("CRUMBS")
+      expect bytes_of(traced_file).starts_with("seconds,")
+    }
+  })
+}
+
 test "a damaged recording leaves no trace" with scenarios {
   with_tool(() => {
     expect run_command("perform calm --save show").exit_code == 0
