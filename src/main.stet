@@ -1,5 +1,6 @@
 // The command line. README.md describes it.
 import cli
+import file_details { resolve_link }
 import io
 import parallel
 import system
@@ -34,9 +35,9 @@ type Failure = bad_input(Text) | lost_output(Text)
 fn perform(file: cli.File, options: PerformOptions) -> Performance {
   claim if succeeds { result.dance.value.is_as_written() }
 
-  refuse_overlap(file, options.save)
-  refuse_overlap(file, options.trace)
-  if options.save is some(saved) { refuse_overlap(saved, options.trace) }
+  refuse_overlap(file, options.save, io.is_within)
+  refuse_overlap(file, options.trace, io.is_within)
+  if options.save is some(saved) { refuse_overlap(saved, options.trace, is_same_output) }
 
   source = io.read(file.path()) catch e { fail Failure.bad_input(e.unquoted()) }
   choreography = dance.parse(source) catch mistake {
@@ -119,7 +120,7 @@ fn play_and_solve(
 }
 
 fn replay(file: cli.File, options: ReplayOptions) -> Performance {
-  refuse_overlap(file, options.trace)
+  refuse_overlap(file, options.trace, io.is_within)
 
   var finished: Performance? = none
   with_trace(options.trace, add_trace => {
@@ -216,15 +217,26 @@ fn with_output<E>(file: cli.File?, fill: fn(fn([u8]) fails io.Error) fails E | i
 }
 
 // Keeps an output from replacing another of the command's files.
-fn refuse_overlap(other: cli.File, output: cli.File?) {
+fn refuse_overlap(
+  other: cli.File,
+  output: cli.File?,
+  is_same: fn(Path, Path) -> Bool fails io.Error,
+) {
   some(written) = output else return
-  overlaps = io.is_within(written.path(), other.path()) catch e {
-    fail Failure.bad_input(e.unquoted())
-  }
+  overlaps = is_same(written.path(), other.path()) catch e { fail Failure.bad_input(e.unquoted()) }
 
   if overlaps {
     fail Failure.bad_input("{written.text()} would overwrite {other.text()}")
   }
+}
+
+// Outputs needn't exist yet, and a save follows a link even if there's nothing at its end.
+fn is_same_output(first: Path, second: Path) -> Bool {
+  if io.stat(first) is not none or io.stat(second) is not none {
+    return io.is_within(first, second)
+  }
+
+  io.is_within(resolve_link(first), resolve_link(second))
 }
 
 fn run(command: Command) -> Performance {

@@ -28,3 +28,13 @@ expect_text out 'A  fell  left its trap at 0.001 s'
 
 expect_exit 2 "$PROGRAM" perform missing
 expect_text err 'no such file or folder'
+
+# The limits in package.stet let any of the command's files be a link.
+ln -s gentle.dance to_dance
+ln -s show to_show
+ln -s trace.csv to_trace
+expect_exit 2 "$PROGRAM" replay to_show --trace to_trace
+expect_text err 'to_show: no such file or folder'
+expect_exit 2 "$PROGRAM" perform to_dance --save show --trace to_show
+expect_text err 'to_show would overwrite show'
+expect_exit 0 "$PROGRAM" perform to_dance --save to_show --trace to_trace
