@@ -38,3 +38,12 @@ expect_text err 'to_show: no such file or folder'
 expect_exit 2 "$PROGRAM" perform to_dance --save show --trace to_show
 expect_text err 'to_show would overwrite show'
 expect_exit 0 "$PROGRAM" perform to_dance --save to_show --trace to_trace
+
+# Any of them can be a pipe, too. These are the names that a shell's <(…) and >(…) give.
+cat gentle.dance | expect_exit 0 "$PROGRAM" perform /dev/fd/3 --save from_pipe 3<&0 < /dev/null
+cmp show from_pipe
+cat show | expect_exit 0 "$PROGRAM" replay /dev/fd/3 --trace from_pipe 3<&0 < /dev/null
+cmp trace.csv from_pipe
+"$PROGRAM" perform gentle.dance --save /dev/fd/3 --trace new.csv 3>&1 > out | cmp - show
+"$PROGRAM" perform gentle.dance --save new.show --trace /dev/fd/3 3>&1 > out | cmp - trace.csv
+"$PROGRAM" replay show --trace /dev/fd/3 3>&1 > out | cmp - trace.csv
