@@ -35,8 +35,8 @@ type Failure = bad_input(Text) | lost_output(Text)
 fn perform(file: cli.File, options: PerformOptions) -> Performance {
   claim if succeeds { result.dance.value.is_as_written() }
 
-  refuse_overlap(file, options.save, io.is_within)
-  refuse_overlap(file, options.trace, io.is_within)
+  refuse_overlap(file, options.save, io.is_same_file)
+  refuse_overlap(file, options.trace, io.is_same_file)
   if options.save is some(saved) { refuse_overlap(saved, options.trace, is_same_output) }
 
   source = io.read(file.path()) catch e { fail Failure.bad_input(e.unquoted()) }
@@ -120,7 +120,7 @@ fn play_and_solve(
 }
 
 fn replay(file: cli.File, options: ReplayOptions) -> Performance {
-  refuse_overlap(file, options.trace, io.is_within)
+  refuse_overlap(file, options.trace, io.is_same_file)
 
   var finished: Performance? = none
   with_trace(options.trace, add_trace => {
@@ -230,10 +230,11 @@ fn refuse_overlap(
   }
 }
 
-// Outputs needn't exist yet, and a save follows a link even if there's nothing at its end.
+// Outputs that don't exist yet can only be compared by their paths. A save follows a link even if
+// there's nothing at its end.
 fn is_same_output(first: Path, second: Path) -> Bool {
   if io.stat(first) is not none or io.stat(second) is not none {
-    return io.is_within(first, second)
+    return io.is_same_file(first, second)
   }
 
   io.is_within(resolve_link(first), resolve_link(second))
