@@ -47,3 +47,7 @@ cmp trace.csv from_pipe
 "$PROGRAM" perform gentle.dance --save /dev/fd/3 --trace new.csv 3>&1 > out | cmp - show
 "$PROGRAM" perform gentle.dance --save new.show --trace /dev/fd/3 3>&1 > out | cmp - trace.csv
 "$PROGRAM" replay show --trace /dev/fd/3 3>&1 > out | cmp - trace.csv
+
+# A recording can be piped straight into a replay.
+"$PROGRAM" perform gentle.dance --save /dev/stdout 2> live | expect_exit 0 "$PROGRAM" replay /dev/stdin
+cmp live out
