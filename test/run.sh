@@ -51,3 +51,30 @@ cmp trace.csv from_pipe
 # A recording can be piped straight into a replay.
 "$PROGRAM" perform gentle.dance --save /dev/stdout 2> live | expect_exit 0 "$PROGRAM" replay /dev/stdin
 cmp live out
+
+# Whichever output shares standard output, and by whichever name, neither it nor the report changes.
+expect_exit 0 "$PROGRAM" perform gentle.dance
+mv out report
+ln -s /dev/stdout to_stdout
+
+expect_kept_apart() {
+  expected_output=$1
+  shift
+  for name in /dev/stdout /dev/fd/1 to_stdout; do
+    "$PROGRAM" "$@" "$name" 2> err | cmp - "$expected_output"
+    cmp err report
+  done
+
+  for name in /dev/stdout /dev/fd/1 to_stdout out; do
+    expect_exit 0 "$PROGRAM" "$@" "$name"
+    cmp out "$expected_output"
+    cmp err report
+  done
+
+  "$PROGRAM" "$@" /dev/null > /dev/null 2> err
+  cmp err /dev/null
+}
+
+expect_kept_apart show perform gentle.dance --save
+expect_kept_apart trace.csv perform gentle.dance --trace
+expect_kept_apart trace.csv replay show --trace
