@@ -12,7 +12,8 @@ resulting traps, and reports who fell and when. Build it with `stet build -o tmp
     $ tmp/crumbs replay tmp/lurch.phases --trace tmp/lurch.csv
 
 A replay flies the saved phases without the solver or the dance's file, and prints the same report.
-With either command, `--trace` writes each crumb's position after each frame as CSV.
+With either command, `--trace` writes each crumb's position after each frame as CSV. If the phases
+or the trace are piped or redirected through `/dev/stdout`, the report goes to standard error.
 
 A crumb has left its trap once it's more than half a wavelength (4.3 mm) from its mark. The exit code
 is 0 if every crumb held, 1 if any fell or strayed, 2 for bad input, and 3 if output couldn't be

@@ -240,14 +240,33 @@ fn is_same_output(first: Path, second: Path) -> Bool {
   io.is_within(resolve_link(first), resolve_link(second))
 }
 
+// Whether this output goes to the same file or pipe as standard output. A terminal or /dev/null
+// can take both.
+fn takes_stdout(output: cli.File?) -> Bool {
+  some(file) = output else return false
+  stat = io.stat(file.path()) else return false
+  stat.kind != :char_device and io.is_same_file(file.path(), "/dev/stdout")
+}
+
 fn run(command: Command) -> Performance {
+  // This has to be asked before a save replaces the file.
+  is_stdout_taken = match command {
+    :perform(_, options) => takes_stdout(options.save) or takes_stdout(options.trace)
+    :replay(_, options) => takes_stdout(options.trace)
+  } catch e {
+    fail Failure.lost_output(e.unquoted())
+  }
+
   performance = match command {
     :perform(file, options) => perform(file, options)
     :replay(file, options) => replay(file, options)
   }
 
-  io.with_stdout(add => add(report.summary(performance))) catch e {
-    fail Failure.lost_output(e.unquoted())
+  summary = report.summary(performance)
+  if is_stdout_taken {
+    if Stderr.write(summary) is not :done { fail Failure.lost_output("the report was lost") }
+  } else {
+    io.with_stdout(add => add(summary)) catch e { fail Failure.lost_output(e.unquoted()) }
   }
 
   performance
