@@ -31,7 +31,12 @@ pub type Crumb {
 
 pub fn Crumb.at_rest(position: Point) -> Crumb { Crumb { position, velocity: Vec3.zero() } }
 
-pub fn Crumb.is_on_floor(self) -> Bool { @position.z <= -mesh_height }
+pub fn Crumb.is_on_floor(self) -> Bool {
+  // This is README.md's floor. flight.stet uses this function too, so can't notice a slip in it.
+  claim result == (@position.z <= -110.0)
+
+  @position.z <= -mesh_height
+}
 
 // Unlike `==`, this compares the numbers by their bits.
 pub fn Crumb.is_exactly(self, other: Crumb) -> Bool {
