@@ -38,7 +38,8 @@ written.
 
 Lengths are millimeters from the center of the stage, with z up. x and y have to stay within 80, and
 z within 100. A frame is a millisecond, and times are whole frames, as in `250ms` or `1.5s`. A dancer
-who finishes early waits for the rest.
+who finishes early waits for the rest. Nothing is flown after the last frame, so end with a `hold` to
+find out whether the crumbs survive their last moves.
 
 ## The model
 
@@ -89,8 +90,9 @@ Proved:
   reached the floor. The times are those of the first frame that left it out of its trap, and the
   first that left it on the floor.
 - **The report.** Each dancer's row has its own name, and the verdict and times of its own flight.
-  The positions, misses and states that are handed to the trace come from that same flight. The
-  report's distances, last line and layout, the trace's text and the exit code are only tested.
+  The positions, misses and states that are handed to the trace come from that same flight. That
+  every row is then printed is only tested, as are the report's distances and last line, the trace's
+  text and the exit code.
 - **Saving.** A live run plays the whole dance, and its writer passes on exactly the recording of the
   frames that were played. Getting those bytes into the file is only tested.
 - **Replaying.** If its file doesn't change meanwhile, a replay only succeeds when that file is
@@ -98,7 +100,7 @@ Proved:
   recording leaves each crumb in the same place, with the same fate. That a good recording is
   accepted is only tested, and damage that leaves a valid recording can't be noticed.
 - **Reuse.** The solver works out propagation terms at most twice a frame, since there are two boards,
-  and not in each iteration.
+  and not in each iteration. That they're the right terms is only tested.
 
 Checked at run time:
 - A proof can't see through the library's scheduler, which shares the crumbs among the cores. So after
@@ -111,10 +113,12 @@ Tested:
   the trap's strongest force, or under 6% next to a board.
 - Choreography is read as it's described above, and mistakes in it are refused.
 - Rounding picks the nearest step, the solver makes traps, gentle dances stay up and lurches don't.
+  Those dances keep their marks apart. NOTES.md says what can happen to close ones.
 - The solver, the field and the flight agree to the last bit with the simpler code that they
   replaced, which is in src/original.tests. The sample dances' phases and traces have fixed checksums.
 - A replay gives the same report and trace, byte for byte.
 - Recordings that are cut short or have a bit flipped are refused.
+- The input, the outputs and the report don't overwrite each other, through links or `/dev/stdout`.
 - Six crumbs for 6,000 frames take under 3 s of processor time, live or in a replay (test/speed.sh).
 
 `PROGRAM=tmp/crumbs slow/speed.sh` flies a twenty-minute dance and a crowd of 400.

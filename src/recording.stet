@@ -7,7 +7,7 @@
 //   4 bytes   the CRC-32 of all that comes before, lowest byte first
 //
 // It's written and read a few frames at a time, so a long one needs no more memory than a short
-// one.
+// one. But the choreography is read whole, at whatever size is given for it, even a damaged one.
 part proofs/recording
 
 import crc
