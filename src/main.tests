@@ -46,6 +46,19 @@ test "the report says who fell and when" with scenarios {
   })
 }
 
+test "a dash that ends the dance drops its crumb" with scenarios {
+  expected = """
+    Hasty  fell  left its trap at 0.067 s and hit the floor at 0.156 s
+    0 of 1 crumb held through 66 frames (0.066 s) and 1 s after.
+
+    """
+
+  with_tool(() => {
+    write_file("last", "dancer Hasty at 32 -8 32\n  dash to 52 -41 -19 in 66ms\n")
+    expect run_command("perform last") == CommandResult { exit_code: 1, stdout: expected }
+  })
+}
+
 test "a dance that can't be read exits with 2" with scenarios {
   with_tool(() => {
     expect run_command("perform x")
