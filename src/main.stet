@@ -33,7 +33,9 @@ ReplayOptions is cli.Cli { trace as "--trace FILE" }
 type Failure = bad_input(Text) | lost_output(Text)
 
 fn perform(file: cli.File, options: PerformOptions) -> Performance {
-  claim if succeeds { result.dance.value.is_as_written() }
+  claim if succeeds {
+    result.dance.value.is_as_written() and result.can_be_judged()
+  }
 
   refuse_overlap(file, options.save, io.is_same_file)
   refuse_overlap(file, options.trace, io.is_same_file)
@@ -65,7 +67,7 @@ fn play_live(
 
   // The whole dance is played, and the file that's saved is the recording of just those frames.
   claim identical(performance.dance, old performance.dance)
-  claim if succeeds { performance.is_over() }
+  claim if succeeds { performance.can_be_judged() }
   claim if succeeds {
     result == recording.file_of(performance.dance.source, performance.phases)
   }
@@ -120,6 +122,8 @@ fn play_and_solve(
 }
 
 fn replay(file: cli.File, options: ReplayOptions) -> Performance {
+  claim if succeeds { result.can_be_judged() }
+
   refuse_overlap(file, options.trace, io.is_same_file)
 
   var finished: Performance? = none
@@ -144,7 +148,10 @@ fn play_saved(
   proved require recording.is_unread(input)
 
   // It only succeeds if the file is the recording of just the dance and the frames that it played.
-  claim if succeeds { result.is_over() and result.dance.value.is_as_written() }
+  claim if succeeds {
+    result.can_be_judged() and result.dance.value.is_as_written()
+  }
+
   claim every contents: List<u8> {
     if succeeds and io.holds(input.name, contents) {
       contents == recording.file_of(result.dance.source, result.phases)

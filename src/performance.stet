@@ -193,7 +193,16 @@ pub fn Performance.new(take dance: Dance) -> Performance {
 
 pub fn Performance.is_over(self) -> Bool { @frames_played >= @dance.frames }
 
+// Whether the crumbs have flown the whole dance, and then a second of nothing but its last frame.
+// Until they have, it's too soon to say that one held.
+pub spec fn Performance.can_be_judged(self) -> Bool {
+  @phases.size == @dance.frames + 1000
+    and every n in @dance.frames..@phases.size { @phases[n] == @phases[@dance.frames - 1] }
+}
+
 pub fn Performance.is_flawless(self) -> Bool {
+  proved require @can_be_judged()
+
   claim result == every i in 0..@performers.size { @flight(i).left() is none }
 
   @performers.all(each => each.fate is :held)

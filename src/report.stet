@@ -5,6 +5,8 @@ import ./flight { Flight }
 import ./performance { Fate, Performance, Performer }
 
 pub fn summary(performance: Performance) -> Text {
+  proved require performance.can_be_judged()
+
   frames = performance.frames_played
   held = performance.performers.count(performer => performer.fate is :held)
   cast = performance.performers.size.with_noun("crumb", "crumbs")
