@@ -6,14 +6,19 @@ resulting traps, and reports who fell and when. Build it with `stet build -o tmp
     $ tmp/crumbs perform dances/lurch.dance --save tmp/lurch.phases
     Grace  held     within 0.4 mm of its mark
     Hasty  fell     left its trap at 1.004 s and hit the floor at 1.163 s
-    Dozy   strayed  left its trap at 1.501 s and ended in the air, 4.6 mm from its mark
-    1 of 3 crumbs held through 2,000 frames (2.000 s).
+    Dozy   strayed  left its trap at 1.501 s and ended in the air, 4.8 mm from its mark
+    1 of 3 crumbs held through 2,000 frames (2.000 s) and 1 s after.
 
     $ tmp/crumbs replay tmp/lurch.phases --trace tmp/lurch.csv
 
 A replay flies the saved phases without the solver or the dance's file, and prints the same report.
 With either command, `--trace` writes each crumb's position after each frame as CSV. If the phases
 or the trace are piped or redirected through `/dev/stdout`, the report goes to standard error.
+
+After every dance, the array keeps sending the last frame's phases for one more second, and each mark
+stays where it ended. The report, the trace and the exit code all take in that second, so a time may
+be later than the dance's end. A recording has only the dance's own frames, and a replay adds the
+second itself.
 
 A crumb has left its trap once it's more than half a wavelength (4.3 mm) from its mark. The exit code
 is 0 if every crumb held, 1 if any fell or strayed, 2 for bad input, and 3 if output couldn't be
@@ -38,8 +43,7 @@ written.
 
 Lengths are millimeters from the center of the stage, with z up. x and y have to stay within 80, and
 z within 100. A frame is a millisecond, and times are whole frames, as in `250ms` or `1.5s`. A dancer
-who finishes early waits for the rest. Nothing is flown after the last frame, so end with a `hold` to
-find out whether the crumbs survive their last moves.
+who finishes early waits for the rest.
 
 ## The model
 
@@ -89,14 +93,16 @@ Proved:
 - **Fates.** A crumb has held just if it was in its trap after every frame, and has fallen just if it
   reached the floor. The times are those of the first frame that left it out of its trap, and the
   first that left it on the floor.
+- **The ending.** Live or in a replay, the report and the choice between exit codes 0 and 1 come from
+  a flight of the whole dance and then exactly 1,000 frames of its last phases.
 - **The report.** Each dancer's row has its own name, and the verdict and times of its own flight.
   The positions, misses and states that are handed to the trace come from that same flight. That
   every row is then printed is only tested, as are the report's distances and last line, the trace's
   text and the exit code.
 - **Saving.** A live run plays the whole dance, and its writer passes on exactly the recording of the
-  frames that were played. Getting those bytes into the file is only tested.
+  dance's frames as they were played. Getting those bytes into the file is only tested.
 - **Replaying.** If its file doesn't change meanwhile, a replay only succeeds when that file is
-  exactly the recording of what it played, with the right checksum. A replay of a live run's
+  exactly the recording of the dance that it played, with the right checksum. A replay of a live run's
   recording leaves each crumb in the same place, with the same fate. That a good recording is
   accepted is only tested, and damage that leaves a valid recording can't be noticed.
 - **Reuse.** The solver works out propagation terms at most twice a frame, since there are two boards,
@@ -106,6 +112,8 @@ Checked at run time:
 - A proof can't see through the library's scheduler, which shares the crumbs among the cores. So after
   each batch, the program checks that every crumb came back, from the right start and through the
   right frames, and stops if not. The proof about flights rests on that check.
+- Nor can it see that the library's save runs the code that it's given. So each command checks that
+  the performance took place, and stops if not. The proof about the ending rests on that check.
 
 Tested:
 - The tolerances above, against a separate plain version in F64, on generated points and phases.
@@ -115,7 +123,8 @@ Tested:
 - Rounding picks the nearest step, the solver makes traps, gentle dances stay up and lurches don't.
   Those dances keep their marks apart. NOTES.md says what can happen to close ones.
 - The solver, the field and the flight agree to the last bit with the simpler code that they
-  replaced, which is in src/original.tests. The sample dances' phases and traces have fixed checksums.
+  replaced, which is in src/original.tests. The sample dances' phases have fixed checksums, and so do
+  their traces up to each dance's end.
 - A replay gives the same report and trace, byte for byte.
 - Recordings that are cut short or have a bit flipped are refused.
 - The input, the outputs and the report don't overwrite each other, through links or `/dev/stdout`.

@@ -53,6 +53,7 @@ fn perform(file: cli.File, options: PerformOptions) -> Performance {
     })
   })
 
+  if not performance.is_over() { panic("with_output didn't run the dance") }
   performance
 }
 
@@ -65,11 +66,12 @@ fn play_live(
 ) -> ProofOnly<List<u8>> {
   require performance.frames_played == 0
 
-  // The whole dance is played, and the file that's saved is the recording of just those frames.
+  // The whole dance is played, and the second after it. The file that's saved is the recording of
+  // just the dance's frames.
   claim identical(performance.dance, old performance.dance)
   claim if succeeds { performance.can_be_judged() }
   claim if succeeds {
-    result == recording.file_of(performance.dance.source, performance.phases)
+    result == recording.file_of(performance.dance.source, performance.dance_phases())
   }
 
   // What's handed on to be played is what's saved: the same phases, once each.
@@ -83,7 +85,7 @@ fn play_live(
   var writer = Writer.begin(performance.dance.value, save)
   var frames = List<Phases>(), next_frames = List<Phases>(), rows = List<u8>()
   solver.solve_batch(performance.dance.value, 0, performance.batch_after(0), edit frames)
-  while not performance.is_over() {
+  while performance.is_dancing() {
     invariant writer.has_written(performance.dance.source, performance.phases)
 
     writer.add_frames(frames, save)
@@ -92,6 +94,7 @@ fn play_live(
     swap(edit frames, edit next_frames)
   }
 
+  play_out(edit performance, is_traced, edit rows, add_trace)
   writer.finish(save)
 }
 
@@ -147,14 +150,14 @@ fn play_saved(
 ) -> Performance {
   proved require recording.is_unread(input)
 
-  // It only succeeds if the file is the recording of just the dance and the frames that it played.
+  // It only succeeds if the file is the recording of just the dance that it played.
   claim if succeeds {
     result.can_be_judged() and result.dance.value.is_as_written()
   }
 
   claim every contents: List<u8> {
     if succeeds and io.holds(input.name, contents) {
-      contents == recording.file_of(result.dance.source, result.phases)
+      contents == recording.file_of(result.dance.source, result.dance_phases())
     }
   }
 
@@ -168,7 +171,7 @@ fn play_saved(
 
   var (reader, choreography) = Reader.begin(input)
   var performance = Performance(choreography), rows = List<u8>()
-  while not performance.is_over() {
+  while performance.is_dancing() {
     invariant reader.has_read(performance.dance.source, performance.phases)
     invariant every contents: List<u8> {
       if io.holds(reader.name(), contents) { reader.is_in(contents) }
@@ -182,7 +185,30 @@ fn play_saved(
   }
 
   reader.finish()
+  play_out(edit performance, is_traced, edit rows, add_trace)
   performance
+}
+
+// Flies and traces the second that follows the dance.
+fn play_out(
+  edit performance: Performance,
+  is_traced: Bool,
+  edit rows: List<u8>,
+  add_trace: fn([u8]) fails Failure,
+) {
+  require not performance.is_dancing()
+
+  claim if succeeds { performance.can_be_judged() }
+  claim identical(performance.dance, old performance.dance)
+  claim performance.dance_phases() == (old performance).dance_phases()
+
+  while not performance.is_over() {
+    performance.linger()
+    if is_traced {
+      report.trace_rows(performance, edit rows)
+      add_trace(rows)
+    }
+  }
 }
 
 // A replay of a live run's recording leaves every crumb just as that run did. Apart from the
@@ -190,13 +216,19 @@ fn play_saved(
 pub proof fn replay_is_the_same(live: Performance, again: Performance) {
   require live.frames_played <= 1 << 48, again.frames_played <= 1 << 48  // over 8,000 years
   require live.dance.value.is_as_written(), again.dance.value.is_as_written()
-  require recording.file_of(live.dance.source, live.phases)
-    == recording.file_of(again.dance.source, again.phases)
+  require live.can_be_judged(), again.can_be_judged()
+  require recording.file_of(live.dance.source, live.dance_phases())
+    == recording.file_of(again.dance.source, again.dance_phases())
 
   claim identical(again.dance.value, live.dance.value) and again.phases == live.phases
   claim identical(again.performers, live.performers)
 
-  recording.file_is_unambiguous(live.dance.source, live.phases, again.dance.source, again.phases)
+  recording.file_is_unambiguous(
+    live.dance.source,
+    live.dance_phases(),
+    again.dance.source,
+    again.dance_phases(),
+  )
 }
 
 // Gives `play` a function that adds rows to the trace, if there is one.

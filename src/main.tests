@@ -27,17 +27,17 @@ fn with_tool(scene: fn()) {
 test "a dance that stays up exits with 0" with scenarios {
   with_tool(() => {
     expect run_command("perform calm") == CommandResult {
-      stdout: "Odette  held  within 0.0 mm of its mark\n1 of 1 crumb held through 3 frames (0.003 s).\n",
+      stdout: "Odette  held  within 0.0 mm of its mark\n1 of 1 crumb held through 3 frames (0.003 s) and 1 s after.\n",
     }
   })
 }
 
 test "the report says who fell and when" with scenarios {
   expected = """
-    Odette  held     within 0.1 mm of its mark
+    Odette  held     within 0.2 mm of its mark
     Bo      fell     left its trap at 0.005 s and hit the floor at 0.162 s
     Zoë     strayed  left its trap at 0.100 s and ended in the air, 4.8 mm from its mark
-    1 of 3 crumbs held through 250 frames (0.250 s).
+    1 of 3 crumbs held through 250 frames (0.250 s) and 1 s after.
 
     """
 
@@ -146,7 +146,7 @@ test "a trace follows each crumb, and a replay's is the same" with scenarios {
 
     trace = read_file("live.csv") else panic("there's no trace")
     lines = trace.lines()
-    expect lines.size == 1 + 3 * 250
+    expect lines.size == 1 + 3 * 1250
     expect lines[0] == "seconds,dancer,x,y,z,miss,state"
     expect lines[1].starts_with("0.001,Odette,") and lines[1].ends_with(",held")
 

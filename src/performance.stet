@@ -151,10 +151,15 @@ fn Performer.follow(
 const batch_poses = 2048
 const max_batch_frames = 256
 
+// A trap can stop dead, but its crumb can't. So after the dance, the array lingers on its last
+// frame for this many more.
+const linger_frames = device.frames_per_second
+
 pub type Performance {
   pub readonly dance: Frozen<Dance>,
   pub readonly performers: List<Performer>,  // one for each dancer, in the same order
-  pub readonly frames_played: Size = 0,
+  pub readonly frames_played: Size = 0,      // including those after the dance
+  last_sent: Phases? = none,
 
   // The number of frames in the latest batch, and each performer's pose after each of them.
   pub readonly latest_frames: Size = 0,
@@ -163,7 +168,11 @@ pub type Performance {
   pub readonly phases: ProofOnly<List<Phases>> = proof_only([]),  // every frame that's been played
 }
   claim @performers.size == @dance.dancers.size
-  claim @latest_frames <= @frames_played <= @dance.frames and @frames_played == @phases.size
+  claim @latest_frames <= @frames_played <= @dance.frames + linger_frames
+  claim @frames_played == @phases.size and @last_sent == @phases.last()
+
+  // After the dance, the array sends its last frame's phases, and no others.
+  claim every n in @dance.frames..@phases.size { @phases[n] == @phases[@dance.frames - 1] }
 
   // Each performer is what comes of flying its own dancer's crumb through just those frames.
   claim every i, performer in @performers {
@@ -182,6 +191,9 @@ pub spec fn Performance.flight(self, performer: Int) -> Flight {
   Flight { route: @dance.dancers[performer].route, phases: @phases }
 }
 
+// The dance's own frames, as far as they've been played.
+pub spec fn Performance.dance_phases(self) -> [Phases] { @phases.first_items(@dance.frames) }
+
 // Each crumb begins at rest on its first mark.
 pub fn Performance.new(take dance: Dance) -> Performance {
   claim identical(result.dance.value, dance) and result.phases == []
@@ -191,7 +203,9 @@ pub fn Performance.new(take dance: Dance) -> Performance {
   Performance { dance: Frozen.of(dance), performers, poses }
 }
 
-pub fn Performance.is_over(self) -> Bool { @frames_played >= @dance.frames }
+pub fn Performance.is_dancing(self) -> Bool { @frames_played < @dance.frames }
+
+pub fn Performance.is_over(self) -> Bool { @frames_played >= @dance.frames + linger_frames }
 
 // Whether the crumbs have flown the whole dance, and then a second of nothing but its last frame.
 // Until they have, it's too soon to say that one held.
@@ -208,17 +222,46 @@ pub fn Performance.is_flawless(self) -> Bool {
   @performers.all(each => each.fate is :held)
 }
 
-// Returns how many frames are best played together after the first `played`. It's 0 at the end.
+// Returns how many of the dance's frames are best played together after the first `played`. It's 0
+// at the dance's end.
 pub fn Performance.batch_after(self, played: Size) -> Size {
   require played <= @dance.frames
 
-  best = (batch_poses / max(@performers.size, 1)).clamp(1, max_batch_frames)
-  min(best, @dance.frames - played)
+  min(@full_batch(), @dance.frames - played)
 }
 
-// Plays a batch of frames.
+fn Performance.full_batch(self) -> Size {
+  (batch_poses / max(@performers.size, 1)).clamp(1, max_batch_frames)
+}
+
+// Plays a batch of the dance's frames.
 pub fn Performance.play(edit self, frames: [Phases]) {
   require 1 <= frames.size <= @dance.frames - @frames_played
+
+  claim @frames_played == old @frames_played + frames.size
+  claim @phases == old @phases + frames and @latest_frames == frames.size
+  claim identical(@dance, old @dance)
+
+  @send(frames)
+}
+
+// Plays a batch of the second that follows the dance.
+pub fn Performance.linger(edit self) {
+  require not @is_dancing(), not @is_over()
+
+  claim @latest_frames >= 1 and @frames_played == old @frames_played + @latest_frames
+  claim identical(@dance, old @dance) and @dance_phases() == (old self).dance_phases()
+
+  last = @last_sent else panic("a dance has at least one frame")
+  count = min(@full_batch(), @dance.frames + linger_frames - @frames_played)
+  @send(List.filled(count, last))
+}
+
+fn Performance.send(edit self, frames: [Phases]) {
+  require 1 <= frames.size <= @dance.frames + linger_frames - @frames_played
+  proved require if @frames_played + frames.size > @dance.frames {
+    not @is_dancing() and every phases in frames { phases == @last_sent }
+  }
 
   claim @frames_played == old @frames_played + frames.size
   claim @phases == old @phases + frames and @latest_frames == frames.size
@@ -241,6 +284,7 @@ pub fn Performance.play(edit self, frames: [Phases]) {
   })
 
   @phases = all
+  @last_sent = frames.last()
   @frames_played += frames.size
   @latest_frames = frames.size
 }

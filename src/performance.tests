@@ -10,6 +10,7 @@ fn solved(choreography: Dance) -> List<Phases> {
 fn fates_of(choreography: Str) -> List<Fate> {
   var performance = Performance(dance.parse(choreography))
   performance.play(solved(performance.dance.value))
+  while not performance.is_over() { performance.linger() }
 
   fates = performance.performers.map(performer => performer.fate)
   expect performance.is_flawless() == fates.all(fate => fate == :held)
@@ -39,15 +40,15 @@ test "a crumb that's left hanging in the next node has strayed, and hasn't falle
   expect fates_of("dancer A at 0 0 0\nhold 5ms\ndash to 0 0 5 in 1ms\nhold 300ms") == [:strayed(6)]
 }
 
-test "a crumb that's still dropping when the dance ends has strayed" {
-  expect fates_of("dancer A at 0 0 0\ndash to 60 0 0 in 1ms\nhold 20ms") == [:strayed(1)]
+test "a crumb that's still dropping when the dance ends goes on to fall" {
+  expect fates_of("dancer A at 0 0 0\ndash to 60 0 0 in 1ms\nhold 20ms") == [:fell(1, 160)]
 }
 
 test "crumbs follow the phases that are played, and not the choreography" {
   var performance = Performance(dance.parse("dancer A at 40 0 0\nhold 250ms"))
   var solver = Solver(1)
   elsewhere = solver.solve([Point { x: -40.0, y: 30.0, z: 0.0 }])
-  while not performance.is_over() { performance.play([elsewhere]) }
+  while performance.is_dancing() { performance.play([elsewhere]) }
   expect performance.performers[0].fate is :fell(_, _)
 }
 

@@ -7,11 +7,12 @@ import ./performance { Fate, Performance, Performer }
 pub fn summary(performance: Performance) -> Text {
   proved require performance.can_be_judged()
 
-  frames = performance.frames_played
+  frames = performance.dance.frames
   held = performance.performers.count(performer => performer.fate is :held)
   cast = performance.performers.size.with_noun("crumb", "crumbs")
+  length = "{frames.with_noun("frame", "frames")} ({seconds(frames)} s)"
   unicode.format_table(cast_rows(performance), [])
-    + "{held} of {cast} held through {frames.with_noun("frame", "frames")} ({seconds(frames)} s).\n"
+    + "{held} of {cast} held through {length} and 1 s after.\n"
 }
 
 // Returns each dancer's name, and what became of its crumb.

@@ -19,15 +19,18 @@ expect_line() {
 }
 
 # A recording only replays as it was performed while the arithmetic stays the same to the last bit.
-# These checksums of the phases and the trace are from the first version of the program.
+# These checksums of the phases and the trace are from the first version of the program. They leave
+# out the second after the dance, which has to have 1,000 rows for each crumb.
 expect_checksum() {
-  actual=$(cat phases live.csv | cksum)
+  crumbs=$(($(wc -l < report) - 1))
+  dance_lines=$(($(wc -l < live.csv) - 1000 * crumbs))
+  actual=$(head -n "$dance_lines" live.csv | cat phases - | cksum)
   [ "$actual" = "$1" ] || { echo "expected the checksum $1, but got $actual"; exit 1; }
 }
 
 fly "$dances/carousel.dance" 0
 expect_checksum '3542114807 4838101'
-expect_line '6 of 6 crumbs held through 6,000 frames (6.000 s).'
+expect_line '6 of 6 crumbs held through 6,000 frames (6.000 s) and 1 s after.'
 
 # A worse solver would shake the crumbs well before it dropped one.
 awk -F, 'NR > 1 && $6 > 1 { print "over 1 mm from its mark: " $0; exit 1 }' live.csv
@@ -37,13 +40,13 @@ awk -F, 'NR > 1 && $6 > 1 { print "over 1 mm from its mark: " $0; exit 1 }' live
 
 fly "$dances/pas-de-deux.dance" 0
 expect_checksum '1241410296 3682388'
-expect_line '2 of 2 crumbs held through 6,000 frames (6.000 s).'
+expect_line '2 of 2 crumbs held through 6,000 frames (6.000 s) and 1 s after.'
 
 fly "$dances/lurch.dance" 1
 expect_checksum '438496317 1318106'
 expect_line 'Grace  held     within 0.4 mm of its mark'
 expect_line 'Hasty  fell     left its trap at 1.004 s and hit the floor at 1.163 s'
-expect_line 'Dozy   strayed  left its trap at 1.501 s and ended in the air, 4.6 mm from its mark'
+expect_line 'Dozy   strayed  left its trap at 1.501 s and ended in the air, 4.8 mm from its mark'
 
 # The duets and the solver share the cores, and however many there are, the answers are the same.
 for cores in 1 2 3 7; do

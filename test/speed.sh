@@ -14,7 +14,7 @@ stet build "$project/src/main.stet" -o crumbs > build.log 2>&1 || { cat build.lo
 expect_quick() {
   (ulimit -t 3 && exec timeout 10 ./crumbs "$@" > report) ||
     { echo "$*: failed or ran out of time, with STET_CORES=$STET_CORES"; exit 1; }
-  grep -qxF '6 of 6 crumbs held through 6,000 frames (6.000 s).' report
+  grep -qxF '6 of 6 crumbs held through 6,000 frames (6.000 s) and 1 s after.' report
 }
 
 for STET_CORES in 1 4; do
