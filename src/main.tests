@@ -8,6 +8,8 @@ import server/scenarios {
 
 const calm = "dancer Odette at 0 0 0\nhold 3ms\n"
 
+const last_dash = "dancer Hasty at 32 -8 32\n  dash to 52 -41 -19 in 66ms\n"
+
 const mishaps = """
   dancer Odette at 0 40 0
   dancer Bo at -40 -10 0
@@ -54,7 +56,7 @@ test "a dash that ends the dance drops its crumb" with scenarios {
     """
 
   with_tool(() => {
-    write_file("last", "dancer Hasty at 32 -8 32\n  dash to 52 -41 -19 in 66ms\n")
+    write_file("last", last_dash)
     expect run_command("perform last") == CommandResult { exit_code: 1, stdout: expected }
   })
 }
@@ -87,6 +89,90 @@ test "a replay gives the same report, without the dance's file" with scenarios {
     write_file("mishaps", "")
     expect live.exit_code == 1
     expect run_command("replay show") == live
+  })
+}
+
+// Checks the report and the exit code, and that a replay has the same ones and the same trace.
+fn expect_ending(choreography: Str, exit_code: u8, lines: [Str]) {
+  expected = CommandResult { exit_code, stdout: lines.join("\n") + "\n" }
+  with_tool(() => {
+    write_file("finale", choreography)
+    expect run_command("perform finale --save show --trace live.csv") == expected
+    expect run_command("replay show --trace again.csv") == expected
+    expect bytes_of("again.csv") == bytes_of("live.csv")
+  })
+}
+
+test "a crumb that's in the air as the dance ends is followed to the floor" with scenarios {
+  expect_ending("dancer Hasty at -30 0 0\nhold 100ms\ndash to 30 0 0 in 50ms", 1, [
+    "Hasty  fell  left its trap at 0.105 s and hit the floor at 0.390 s",
+    "0 of 1 crumb held through 150 frames (0.150 s) and 1 s after.",
+  ])
+}
+
+test "a crumb that's still in the air a second later has strayed" with scenarios {
+  expect_ending("dancer Dozy at 0 0 0\nhold 100ms\ndash to 0 0 4 in 1ms", 1, [
+    "Dozy  strayed  left its trap at 0.101 s and ended in the air, 4.6 mm from its mark",
+    "0 of 1 crumb held through 101 frames (0.101 s) and 1 s after.",
+  ])
+}
+
+test "a gentle ending holds" with scenarios {
+  expect_ending("dancer Grace at -30 0 0\nglide to 30 0 10 in 1s", 0, [
+    "Grace  held  within 0.2 mm of its mark",
+    "1 of 1 crumb held through 1,000 frames (1.000 s) and 1 s after.",
+  ])
+}
+
+test "a dance of one frame gets its second too" with scenarios {
+  expect_ending("dancer Still at 0 0 0\nhold 1ms", 0, [
+    "Still  held  within 0.0 mm of its mark",
+    "1 of 1 crumb held through 1 frame (0.001 s) and 1 s after.",
+  ])
+}
+
+test "a dance that ends with a hold can lose a crumb afterward" with scenarios {
+  expect_ending("dancer Low at 0 0 61.5\nhold 10ms\ndancer High at 0 0 78.5\nhold 10ms", 1, [
+    "Low   fell  left its trap at 0.012 s and hit the floor at 0.153 s",
+    "High  held  within 2.3 mm of its mark",
+    "1 of 2 crumbs held through 10 frames (0.010 s) and 1 s after.",
+  ])
+}
+
+test "a dance that ends with a full batch has each of its crumbs judged" with scenarios {
+  trio = """
+    dancer Grace at -30 40 0
+      glide to 30 40 0 in 256ms
+    dancer Hasty at 32 -8 32
+      hold 190ms
+      dash to 52 -41 -19 in 66ms
+    dancer Dozy at -30 -40 0
+      hold 100ms
+      dash to -30 -40 5 in 1ms
+    """
+
+  expect_ending(trio, 1, [
+    "Grace  held     within 0.6 mm of its mark",
+    "Hasty  fell     left its trap at 0.197 s and hit the floor at 0.324 s",
+    "Dozy   strayed  left its trap at 0.101 s and ended in the air, 4.8 mm from its mark",
+    "1 of 3 crumbs held through 256 frames (0.256 s) and 1 s after.",
+  ])
+}
+
+test "the second after the dance is in the trace, and not in the recording" with scenarios {
+  with_tool(() => {
+    write_file("last", last_dash)
+    expect run_command("perform last --save show --trace live.csv").exit_code == 1
+    expect bytes_of("show").size == 16 + last_dash.size + 66 * 512 + 4
+
+    trace = read_file("live.csv") else panic("there's no trace")
+    lines = trace.lines()
+    expect lines.size == 1 + 1066
+    for frame in 1..=1066 {
+      state = if frame < 67 { "held" } else if frame < 156 { "strayed" } else { "fell" }
+      expect lines[frame].starts_with("{frame / 1000}.{(frame % 1000).zero_pad(3)},Hasty,")
+      expect lines[frame].ends_with(",{state}")
+    }
   })
 }
 

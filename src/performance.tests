@@ -83,3 +83,34 @@ test "crumbs fly exactly as in the original, while they hold, drop and lie on th
 
   expect performance.performers[1].fate is :fell(_, _)
 }
+
+test "after the dance, crumbs fly as in the original, with the last frame's phases and marks" {
+  var performance = Performance(dance.parse("""
+    dancer A at 0 30 0
+      dash to 2 30 1 in 20ms
+    dancer B at -30 -20 0
+      dash to 30 -20 0 in 20ms
+    """))
+
+  frames = solved(performance.dance.value)
+  var models = performance.dance.marks(0).map(position => original.Crumb { position })
+  performance.play(frames)
+  for phases in frames {
+    for edit model in models { model.fly(phases) }
+  }
+
+  ends = [Point { x: 2.0, y: 30.0, z: 1.0 }, Point { x: 30.0, y: -20.0, z: 0.0 }]
+  while not performance.is_over() {
+    performance.linger()
+    for n in 0..performance.latest_frames {
+      for i, edit model in models {
+        model.fly(frames[19])
+        expect performance.pose(i, n).position == model.position
+        expect performance.pose(i, n).miss == (model.position - ends[i]).length()
+      }
+    }
+  }
+
+  expect performance.frames_played == 1020
+  expect performance.performers.map(each => each.fate) is [:held, :fell(_, _)]
+}
