@@ -217,10 +217,21 @@ test "saving never overwrites the dance, and says if it fails" with scenarios {
   })
 }
 
+// check_all_or_nothing only insists on the new file after exit code 0, but a fall promises it too.
+fn main_expecting_a_fall() -> u8 {
+  match main() {
+    0 => panic("nothing fell")
+    1 => 0
+    code => code
+  }
+}
+
 test "whatever fails, a recording is the old one or the new one" with scenarios {
-  with_tool(() => {
+  // A crumb that soon lands is cheap to fly, which leaves time to try every fault.
+  files = [("tumble", "dancer A at 0 0 -100\nhold 2ms\ndash to 80 80 100 in 1ms".bytes)]
+  scenarios.run(main_expecting_a_fall, autostart: false, files: files, () => {
     write_file("show", "an earlier recording")
-    check_all_or_nothing("perform calm --save show")
+    check_all_or_nothing("perform tumble --save show")
   })
 }
 
