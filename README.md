@@ -45,8 +45,8 @@ Lengths are millimeters from the center of the stage, with z up. x and y have to
 z within 100. A frame is a millisecond, and times are whole frames, as in `250ms` or `1.5s`. A dancer
 who finishes early waits for the rest.
 
-A gentle dance is only promised to stay up while its marks stay **more than 40 mm apart**. Closer marks
-are allowed, but can spoil each other's traps, and now and then shake out a bystander.
+A gentle dance is only promised to stay up while its marks stay **more than 40 mm apart**. Closer
+marks are allowed, but can spoil each other's traps, and now and then shake out a bystander.
 
 | Closest that two marks come | Random slow glides that lost a crumb |
 |-|-|
@@ -105,8 +105,9 @@ Proved:
 - **Fates.** A crumb has held just if it was in its trap after every frame, and has fallen just if it
   reached the floor. The times are those of the first frame that left it out of its trap, and the
   first that left it on the floor.
-- **The ending.** Live or in a replay, the report and the choice between exit codes 0 and 1 come from
-  a flight of the whole dance and then exactly 1,000 frames of its last phases.
+- **The ending.** Live or in a replay, a report is only made once the crumbs have flown the whole
+  dance, and then exactly 1,000 frames of its last phases. That the marks stay put meanwhile is only
+  tested.
 - **The report.** Each dancer's row has its own name, and the verdict and times of its own flight.
   The positions, misses and states that are handed to the trace come from that same flight. That
   every row is then printed is only tested, as are the report's distances and last line, the trace's
