@@ -1,19 +1,7 @@
 # Notes
 
 ## Open questions
-- **Should rule 6 also limit the cast?** Now and then, six dancers lose a crumb though their marks are
-  over 40 mm apart. Of 5,238 random 3 s glides for two to six at that spacing, four had a crumb stray
-  during the dance. Holding them would take different phases, and so different recordings. Here the
-  marks stay 45 mm apart, and the second crumb leaves its trap at 0.922 s:
-
-  | Dancer at | Glides in 3 s to |
-  |-|-|
-  | `-77.2 -40 -11.8` | `-51.1 14.8 51.5` |
-  | `41.2 -43.6 11.6` | `31.9 36 -74.6` |
-  | `55.9 4.6 -17.9` | `47 69.7 -12` |
-  | `-76.5 -24.2 85` | `-20.7 -42.3 79.6` |
-  | `-17.1 -58.2 -14.1` | `-49.8 -10.5 -66.8` |
-  | `-1.1 -2.9 39.4` | `68.3 79.5 53.8` |
+None.
 
 ## Rules that must always hold
 1. The array is never sent a phase that it doesn't accept.
@@ -22,12 +10,16 @@
 4. A replay gives the same report, trace and exit code as the live run, and a damaged recording is
    refused.
 5. Every crumb that falls is reported, with the time that it fell, and no other is said to have.
-6. A gentle dance stays up while its marks stay more than 40 mm apart, and a sharp enough lurch
-   leaves a crumb behind.
+6. A gentle dance for five dancers or fewer stays up while its marks stay more than 40 mm apart, and
+   a sharp enough lurch leaves a crumb behind.
 7. A few thousand frames with half a dozen crumbs take seconds at most.
 8. A crumb is only said to have held if it was in its trap after every frame of the dance and of the
    second that follows.
 9. In that second the crumbs feel the last frame's rounded phases, and no others.
+10. Performing a dance that was written by `rehearse` gives the report that `rehearse` printed, and
+    nobody slips.
+11. Rehearsing changes only times, and shortens none. Starts and ends of lines keep their order across
+    all dancers, and those that coincided still do.
 
 ## Other rules
 - The report keeps two words apart: a crumb that reached the floor *fell*, and one that left its trap
@@ -49,3 +41,8 @@
   be large. The next save of that name reuses it.
 - A recording holds phases and not positions, so it only replays as it was performed while the
   flight's arithmetic stays the same to the last bit. Even summing in another order would change it.
+- A glide, dash or circle is part of a passage even if it goes nowhere.
+- `rehearse` only tries to write FILE once the dance is mended. So one that can't be mended exits
+  with 1 even if FILE couldn't have been written.
+- If `--write` takes standard output, all of the answer goes to standard error, even `Can't mend`.
+- A dance that slowing would give too many frames to count (over two million years) is bad input.

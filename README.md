@@ -45,8 +45,9 @@ Lengths are millimeters from the center of the stage, with z up. x and y have to
 z within 100. A frame is a millisecond, and times are whole frames, as in `250ms` or `1.5s`. A dancer
 who finishes early waits for the rest.
 
-A gentle dance is only promised to stay up while its marks stay **more than 40 mm apart**. Closer
-marks are allowed, but can spoil each other's traps, and now and then shake out a bystander.
+A gentle dance is only promised to stay up with **five dancers or fewer**, and while its marks stay
+**more than 40 mm apart**. Closer marks are allowed, but can spoil each other's traps, and now and
+then shake out a bystander.
 
 | Closest that two marks come | Random slow glides that lost a crumb |
 |-|-|
@@ -55,7 +56,13 @@ marks are allowed, but can spoil each other's traps, and now and then shake out 
 | 15 to 20 mm | about 4% |
 | 20 to 40 mm | under 1% |
 
-NOTES.md has a rare exception beyond 40 mm, with six dancers.
+A larger cast is allowed too, but can lose a crumb even beyond 40 mm.
+
+| Dancers | Of 2,000 random dances of 3 s glides, those that lost a crumb |
+|-|-|
+| four or five | none |
+| six | 4 |
+| eight | 44 |
 
 ## The model
 
@@ -134,7 +141,7 @@ Tested:
   the trap's strongest force, or under 6% next to a board.
 - Choreography is read as it's described above, and mistakes in it are refused.
 - Rounding picks the nearest step, the solver makes traps, gentle dances stay up and lurches don't.
-  Those dances keep their marks apart. The 40 mm limit was measured by hand.
+  Those dances keep their marks apart. The limits of 40 mm and five dancers were measured by hand.
 - The solver, the field and the flight agree to the last bit with the simpler code that they
   replaced, which is in src/original.tests. The sample dances' phases have fixed checksums, and so do
   their traces up to each dance's end.
