@@ -4,8 +4,13 @@ import vectors { vec2, vec3 }
 import ./device
 import ./route { Length, Move, Route, Turn }
 import ./sound { Point }
+import ./timing { Timing }
 
-pub type Dancer { pub readonly name: Text, pub readonly route: Route }
+pub type Dancer {
+  pub readonly name: Text,
+  pub readonly route: Route,
+  pub readonly lines: List<Int>,  // the number of its `dancer` line, and then of each move's line
+}
 
 pub type Dance {
   pub readonly source: Text,  // the choreography as it was written
@@ -44,7 +49,7 @@ pub fn parse(bytes: [u8]) -> Dance {
   source = bytes.utf8() else fail Mistake { line: none, problem: :not_utf8 }
   var dancers = List<Dancer>()
   for index, line in source.trim_prefix("\u{feff}").lines() {
-    read_line(line.cut('#').0.words().list(), edit dancers) catch e {
+    read_line(line.cut('#').0.words().list(), index + 1, edit dancers) catch e {
       problem: Problem = match e {
         Problem(found) => found
         route.Refusal(:off_stage) => :off_stage
@@ -72,19 +77,65 @@ pub fn Dance.marks(self, frame: Size) -> List<Point> {
   @dancers.map(dancer => dancer.route.mark(frame))
 }
 
-fn read_line(words: [Str], edit dancers: List<Dancer>) {
+// Returns the dance's passages, with none of them slowed.
+pub fn Dance.timing(self) -> Timing {
+  Timing(@dancers.flat_map(dancer => dancer.route.moving_spans()))
+}
+
+// Returns the slowed dance, and its choreography with the new times. A rehearsal does this for
+// every try, so it doesn't take the time to read that text again.
+pub fn Dance.retimed(self, timing: Timing) -> Dance {
+  var dancers = List<Dancer>(), changed = Map<Int, Length>()
+  for dancer in @dancers {
+    slowed = dancer.route.retimed(timing) catch _ {
+      fail Mistake { line: none, problem: :too_long }
+    }
+
+    written = dancer.route.lengths()
+    for move, frames in slowed.lengths() {
+      if frames != written[move] { changed[dancer.lines[move + 1]] = frames }
+    }
+
+    dancers.push(Dancer { name: dancer.name, route: slowed, lines: dancer.lines })
+  }
+
+  Dance { source: with_times(@source, changed), dancers, frames: timing.moved(@frames) }
+}
+
+// Replaces the times on the lines that have these numbers.
+fn with_times(source: Str, times: Map<Int, Length>) -> Text {
+  var rewritten = ""
+  for index, line in source.split_inclusive('\n') {
+    some(frames) = times.get(index + 1) else {
+      rewritten.add(line)
+      continue
+    }
+
+    // Every move has its time as its last word.
+    move = line.cut('#').0.trim_end()
+    old_time = move.words().last() else panic("a move's line is blank")
+    milliseconds = frames * (1000 / device.frames_per_second)
+    rewritten.add("{move.trim_suffix(old_time)}{milliseconds}ms{line[move.size..]}")
+  }
+
+  rewritten
+}
+
+fn read_line(words: [Str], line: Int, edit dancers: List<Dancer>) {
   match words {
     [] => {}
     ["dancer", name, "at", x, y, z] => {
       if name.chars.any(c => c.is_unsafe_to_print() or c is ',' | '"') { fail Problem.bad_name }
       if dancers.any(dancer => dancer.name == name) { fail Problem.repeated_name }
-      dancers.push(Dancer { name, route: Route(point(x, y, z)) })
+      dancers.push(Dancer { name, route: Route(point(x, y, z)), lines: [line] })
     }
     ["dancer", ..] => fail Problem.bad_dancer
     else => {
       (move, frames) = read_move(words)
       if dancers.is_empty() { fail Problem.no_dancer_yet }
-      dancers[dancers.size - 1].route.add(move, frames)
+      edit dancer = dancers[dancers.size - 1]
+      dancer.route.add(move, frames)
+      dancer.lines.push(line)
     }
   }
 }

@@ -1,3 +1,5 @@
+import ./timing { Factor }
+
 const every_move = """
   # A comment, and then a blank line.
 
@@ -70,4 +72,40 @@ test "mistakes that need no bad line" {
     problem: :too_long,
     ..,
   }
+}
+
+test "retiming rewrites the times that changed, and no other byte" {
+  written = parse(
+    "\u{feff}# 1s\r\ndancer Zoë at 0 0 0\r\n\thold 0.1s\n\n"
+      + "  glide to 1 0 0 in\t0.01s \t# in 0.01s # é\r\n"
+      + "  dash to 2 0 0 in 1s\r\n"
+      + "dancer 1s at 50 0 0\nhold PT0.105S#1s\nhold\u{c}2ms\r\nhold 1s"
+  )
+
+  var timing = written.timing()
+  expect written.retimed(timing) == written
+
+  timing.slow(0, :threefold)
+  expect written.retimed(timing).source
+    == "\u{feff}# 1s\r\ndancer Zoë at 0 0 0\r\n\thold 0.1s\n\n"
+      + "  glide to 1 0 0 in\t30ms \t# in 0.01s # é\r\n"
+      + "  dash to 2 0 0 in 1s\r\n"
+      + "dancer 1s at 50 0 0\nhold 115ms#1s\nhold\u{c}6ms\r\nhold 1006ms"
+}
+
+test "a retimed dance is what its new choreography reads as" (slowings: List<(u8, Factor)>) {
+  written = parse(every_move)
+  var timing = written.timing()
+  expect timing.passages.size == 4
+  for (passage, factor) in slowings { timing.slow(passage % 4, factor) }
+
+  slowed = written.retimed(timing)
+  expect parse(slowed.source) == slowed
+}
+
+test "a dance can't be slowed beyond counting" {
+  written = parse("dancer A at 0 0 0" + "\nglide to 1 0 0 in 9000y".repeat(250))
+  var timing = written.timing()
+  timing.slow(0, :eightfold)
+  expect written.retimed(timing) fails Mistake { line: none, problem: :too_long }
 }

@@ -3,6 +3,7 @@ import math { pi }
 import vectors { Vec2, Vec3, vec2, vec3 }
 import cpu/simd512
 import ./sound { Point }
+import ./timing { Span, Timing }
 
 // Marks have to be this close to the center, in mm. That's over the boards and clear of the meshes.
 pub const stage_reach = 80.0
@@ -52,6 +53,29 @@ pub fn Route.add(edit self, move: Move, frames: Length) {
   @legs.push(Leg { from: @end, move, first_frame: @frames, frames })
   @end = move.mark(@end, 1.0)
   @frames = total
+}
+
+// Returns when each glide, dash and circle starts and ends.
+pub fn Route.moving_spans(self) -> List<Span> {
+  @legs
+    .filter(leg => leg.move is not :hold)
+    .map(leg => Span { start: leg.first_frame, end: leg.first_frame + leg.frames })
+}
+
+// Returns how long each move takes, holds included.
+pub fn Route.lengths(self) -> List<Length> { @legs.map(leg => leg.frames) }
+
+// Returns the same moves, with each start and end where the timing puts it.
+pub fn Route.retimed(self, timing: Timing) -> Route {
+  var legs = @legs, frames: Size = 0
+  for edit leg in legs {
+    end = Size.of(timing.moved(leg.first_frame + leg.frames)) else fail Refusal.too_long
+    leg.first_frame = frames
+    leg.frames = end - frames
+    frames = end
+  }
+
+  Route { legs, end: @end, frames }
 }
 
 // A frame's mark comes from the leg that the frame falls in.
