@@ -65,6 +65,10 @@ pub fn Route.moving_spans(self) -> List<Span> {
 // Returns how long each move takes, holds included.
 pub fn Route.lengths(self) -> List<Length> { @legs.map(leg => leg.frames) }
 
+pub fn Route.moves_begun_before(self, frame: Size) -> Size {
+  @legs.partition_point(leg => leg.first_frame < frame)
+}
+
 // Returns the same moves, with each start and end where the timing puts it.
 pub fn Route.retimed(self, timing: Timing) -> Route {
   var legs = @legs, frames: Size = 0
