@@ -4,10 +4,11 @@ import file_details { resolve_link }
 import io
 import parallel
 import system
-import ./dance
+import ./dance { Dance, Mistake }
 import ./device { Phases }
 import ./performance { Performance }
 import ./recording { Damage, Reader, Writer }
+import ./rehearsal { Unmendable }
 import ./report
 import ./solver { Solver }
 
@@ -15,6 +16,7 @@ import ./solver { Solver }
 type Command =
   | perform(dance: cli.File, PerformOptions)    // work out the phases for a dance, and fly it
   | replay(recording: cli.File, ReplayOptions)  // fly the phases that were saved by perform --save
+  | rehearse(dance: cli.File, RehearseOptions)  // slow the passages of a dance until nobody slips
 
 data PerformOptions {
   save: cli.File?,   // save the phases, to replay them later
@@ -25,9 +27,20 @@ data ReplayOptions {
   trace: cli.File?,  // write where each crumb is after each frame, as CSV
 }
 
+data RehearseOptions {
+  write: cli.File?,  // save the new dance
+  within: Leeway?,   // count it as a slip when a crumb is further than this from its mark
+}
+
+type Leeway = F64 where 0.0 < it <= 4.2, "must be above 0 and at most 4.2"
+
 Command is cli.Cli
 PerformOptions is cli.Cli { save as "--save FILE", trace as "--trace FILE" }
 ReplayOptions is cli.Cli { trace as "--trace FILE" }
+RehearseOptions is cli.Cli { write as "--write FILE", within as "--within MM" }
+
+// What a run prints, and whether every crumb held.
+data Answer { text: Text, is_flawless: Bool }
 
 // The reasons that a run can end without a report. Each holds the message for the user.
 type Failure = bad_input(Text) | lost_output(Text)
@@ -41,12 +54,7 @@ fn perform(file: cli.File, options: PerformOptions) -> Performance {
   refuse_overlap(file, options.trace, io.is_same_file)
   if options.save is some(saved) { refuse_overlap(saved, options.trace, is_same_output) }
 
-  source = io.read(file.path()) catch e { fail Failure.bad_input(e.unquoted()) }
-  choreography = dance.parse(source) catch mistake {
-    fail Failure.bad_input("{file.text()}: {mistake.message()}")
-  }
-
-  var performance = Performance(choreography)
+  var performance = Performance(read_dance(file))
   with_trace(options.trace, add_trace => {
     with_output(options.save, save => {
       _ = play_live(edit performance, options.trace is not none, save, add_trace)
@@ -55,6 +63,17 @@ fn perform(file: cli.File, options: PerformOptions) -> Performance {
 
   if not performance.is_over() { panic("with_output didn't run the dance") }
   performance
+}
+
+fn read_dance(file: cli.File) -> Dance {
+  claim if succeeds { result.is_as_written() }
+
+  source = io.read(file.path()) catch e { fail Failure.bad_input(e.unquoted()) }
+  dance.parse(source) catch mistake { fail bad_dance(file, mistake) }
+}
+
+fn bad_dance(file: cli.File, mistake: Mistake) -> Failure {
+  :bad_input("{file.text()}: {mistake.message()}")
 }
 
 // For proofs, this returns all that was saved.
@@ -231,6 +250,24 @@ pub proof fn replay_is_the_same(live: Performance, again: Performance) {
   )
 }
 
+fn rehearse(file: cli.File, options: RehearseOptions) -> Answer {
+  refuse_overlap(file, options.write, io.is_same_file)
+
+  written = read_dance(file)
+  mended = rehearsal.mend(written, options.within) catch e {
+    match e {
+      Mistake(mistake) => fail bad_dance(file, mistake)
+      Unmendable(unmendable) => return Answer {
+        text: report.unmendable_line(unmendable, written),
+        is_flawless: false,
+      }
+    }
+  }
+
+  with_output(options.write, add => add(mended.performance.dance.source))
+  Answer { text: report.mended_summary(mended), is_flawless: true }
+}
+
 // Gives `play` a function that adds rows to the trace, if there is one.
 fn with_trace(file: cli.File?, play: fn(fn([u8]) fails Failure) fails Failure) {
   if file is none {
@@ -287,28 +324,35 @@ fn takes_stdout(output: cli.File?) -> Bool {
   stat.kind != :char_device and io.is_same_file(file.path(), "/dev/stdout")
 }
 
-fn run(command: Command) -> Performance {
+fn judge(performance: Performance) -> Answer {
+  proved require performance.can_be_judged()
+
+  Answer { text: report.summary(performance), is_flawless: performance.is_flawless() }
+}
+
+fn run(command: Command) -> Answer {
   // This has to be asked before a save replaces the file.
   is_stdout_taken = match command {
     :perform(_, options) => takes_stdout(options.save) or takes_stdout(options.trace)
     :replay(_, options) => takes_stdout(options.trace)
+    :rehearse(_, options) => takes_stdout(options.write)
   } catch e {
     fail Failure.lost_output(e.unquoted())
   }
 
-  performance = match command {
-    :perform(file, options) => perform(file, options)
-    :replay(file, options) => replay(file, options)
+  answer = match command {
+    :perform(file, options) => judge(perform(file, options))
+    :replay(file, options) => judge(replay(file, options))
+    :rehearse(file, options) => rehearse(file, options)
   }
 
-  summary = report.summary(performance)
   if is_stdout_taken {
-    if Stderr.write(summary) is not :done { fail Failure.lost_output("the report was lost") }
+    if Stderr.write(answer.text) is not :done { fail Failure.lost_output("the report was lost") }
   } else {
-    io.with_stdout(add => add(summary)) catch e { fail Failure.lost_output(e.unquoted()) }
+    io.with_stdout(add => add(answer.text)) catch e { fail Failure.lost_output(e.unquoted()) }
   }
 
-  performance
+  answer
 }
 
 fn complain(exit_code: u8, message: Str) -> u8 {
@@ -317,12 +361,12 @@ fn complain(exit_code: u8, message: Str) -> u8 {
 
 fn main() -> u8 {
   command = cli.read<Command>("crumbs") catch e { return cli.report(e) }
-  performance = run(command) catch failure {
+  answer = run(command) catch failure {
     return match failure {
       :bad_input(message) => complain(2, message)
       :lost_output(message) => complain(3, message)
     }
   }
 
-  if performance.is_flawless() { 0 } else { 1 }
+  if answer.is_flawless { 0 } else { 1 }
 }

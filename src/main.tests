@@ -332,3 +332,139 @@ test "a damaged recording leaves no trace" with scenarios {
     expect read_file("out.csv") is none
   })
 }
+
+const leaps = """
+  dancer Al at -30 0 0
+    hold 0.1s
+    glide to 30 0 0 in 45ms  # leap
+    glide to 30 0 20 in 0.5s
+    dash to -30 0 20 in 30ms
+  dancer Bo at 0 50 0
+    hold 123ms
+    glide to 0 50 5 in 22ms
+    hold 1s
+
+  """
+
+test "a rehearsal writes a dance that performs as it said" with scenarios {
+  set_time_limit(120s)
+  slowed = """
+    Slowed 0.100 s to 0.145 s by 3: Al slipped on line 3, 55.5 mm from Bo.
+    Slowed 0.645 s to 0.675 s by 4: Al slipped on line 5, 57.5 mm from Bo.
+
+    """
+
+  held = """
+    Al  held  within 3.4 mm of its mark
+    Bo  held  within 0.2 mm of its mark
+    2 of 2 crumbs held through 1,325 frames (1.325 s) and 1 s after.
+
+    """
+
+  safe = """
+    dancer Al at -30 0 0
+      hold 0.1s
+      glide to 30 0 0 in 135ms  # leap
+      glide to 30 0 20 in 0.5s
+      dash to -30 0 20 in 120ms
+    dancer Bo at 0 50 0
+      hold 169ms
+      glide to 0 50 5 in 66ms
+      hold 1090ms
+
+    """
+
+  with_tool(() => {
+    write_file("duet", leaps)
+    expect run_command("rehearse duet --write safe") == CommandResult { stdout: slowed + held }
+    expect read_file("safe") == safe
+    expect run_command("perform safe") == CommandResult { stdout: held }
+
+    expect run_command("rehearse safe --write copy") == CommandResult { stdout: held }
+    expect read_file("copy") == safe
+  })
+}
+
+// Checks the answer, and that an earlier file is replaced just if the dance was mended.
+fn expect_rehearsal(choreography: Str, options: Str, exit_code: u8, lines: [Str]) {
+  expected = CommandResult { exit_code, stdout: lines.join("\n") + "\n" }
+  with_tool(() => {
+    write_file("draft", choreography)
+    write_file("safe", "an earlier dance")
+    expect run_command("rehearse draft --write safe {options}") == expected
+    expect (read_file("safe") == "an earlier dance") == (exit_code == 1)
+  })
+}
+
+test "a slip in the second after the dance is blamed on its last passage" with scenarios {
+  expect_rehearsal(last_dash, "", 0, [
+    "Slowed 0.000 s to 0.066 s by 1.5: Hasty slipped after line 2.",
+    "Hasty  held  within 3.7 mm of its mark",
+    "1 of 1 crumb held through 99 frames (0.099 s) and 1 s after.",
+  ])
+}
+
+test "--within slows a dance until its crumbs are that close" with scenarios {
+  expect_rehearsal(last_dash, "--within 1.5", 0, [
+    "Slowed 0.000 s to 0.066 s by 3: Hasty slipped on line 2.",
+    "Hasty  held  within 1.0 mm of its mark",
+    "1 of 1 crumb held through 198 frames (0.198 s) and 1 s after.",
+  ])
+}
+
+test "a chain of overlapping moves is slowed as one" with scenarios {
+  canon = """
+    dancer Al at -30 0 0
+      hold 10ms
+      glide to 30 0 0 in 91ms
+    dancer Bo at 0 50 0
+      hold 70ms
+      glide to 0 50 5 in 101ms
+    dancer Cy at 0 -50 0
+      hold 160ms
+      glide to 0 -50 5 in 101ms
+    """
+
+  expect_rehearsal(canon, "", 0, [
+    "Slowed 0.010 s to 0.261 s by 1.25: Al slipped on line 3, 54.7 mm from Bo.",
+    "Al  held  within 2.9 mm of its mark",
+    "Bo  held  within 0.3 mm of its mark",
+    "Cy  held  within 0.3 mm of its mark",
+    "3 of 3 crumbs held through 324 frames (0.324 s) and 1 s after.",
+  ])
+}
+
+test "a passage that still slips at 8 can't be mended" with scenarios {
+  set_time_limit(120s)
+  close = "dancer Al at 0 0 0\n  hold 1s\ndancer Bo at -30 0 6\n  glide to 30 0 6 in 500ms\n"
+  expect_rehearsal(close, "", 1, [
+    "Can't mend 0.000 s to 0.500 s: Al slipped on line 2, 10.1 mm from Bo.",
+  ])
+}
+
+test "nor can a slip before any passage" with scenarios {
+  expect_rehearsal("dancer Al at 0 0 0\n  hold 1s\ndancer Bo at 3 0 6\n", "", 1, [
+    "Can't mend the opening: Bo slipped after line 3, 6.7 mm from Al.",
+  ])
+}
+
+test "a rehearsal's bad input exits with 2, and its lost output with 3" with scenarios {
+  with_tool(() => {
+    expect run_command("rehearse calm --write calm")
+      == CommandResult { exit_code: 2, stderr: "crumbs: calm would overwrite calm\n" }
+    expect run_command("rehearse typo") == run_command("perform typo")
+    expect run_command("rehearse x") == run_command("perform x")
+    expect run_command("rehearse calm --write nowhere/safe")
+      == CommandResult { exit_code: 3, stderr: "crumbs: nowhere/safe: no such file or folder\n" }
+  })
+}
+
+test "--within has to be above 0 and at most 4.2" with scenarios {
+  with_tool(() => {
+    expect run_command("rehearse calm --within 4.2").exit_code == 0
+    for limit in ["0", "-1", "4.21", "nan", "inf", "1mm"] {
+      outcome = run_command("rehearse calm --within {limit}")
+      expect outcome.exit_code == 2 and outcome.stdout == "" and outcome.stderr.contains("--within")
+    }
+  })
+}

@@ -1,8 +1,12 @@
-// Puts a performance into words.
+// Puts a performance or a rehearsal into words.
 import unicode
+import ./dance { Dance }
 import ./device
 import ./flight { Flight }
 import ./performance { Fate, Performance, Performer }
+import ./rehearsal { Mended, Unmendable }
+import ./slip { Slip }
+import ./timing { Span }
 
 pub fn summary(performance: Performance) -> Text {
   proved require performance.can_be_judged()
@@ -68,6 +72,32 @@ fn details(performer: Performer) -> Text {
     :fell(left, landed) =>
       "left its trap at {seconds(left)} s and hit the floor at {seconds(landed)} s"
   }
+}
+
+pub fn mended_summary(mended: Mended) -> Text {
+  proved require mended.performance.can_be_judged()
+
+  var lines = ""
+  for slowing in mended.slowings {
+    cause = slip_details(slowing.slip, mended.performance.dance.value)
+    lines.add("Slowed {times(slowing.passage)} by {slowing.factor.value()}: {cause}.\n")
+  }
+
+  lines + summary(mended.performance)
+}
+
+pub fn unmendable_line(unmendable: Unmendable, dance: Dance) -> Text {
+  place = if unmendable.passage is some(passage) { times(passage) } else { "the opening" }
+  "Can't mend {place}: {slip_details(unmendable.slip, dance)}.\n"
+}
+
+fn times(passage: Span) -> Text { "{seconds(passage.start)} s to {seconds(passage.end)} s" }
+
+fn slip_details(slip: Slip, dance: Dance) -> Text {
+  when = if slip.has_finished { "after" } else { "on" }
+  slipped = "{dance.dancers[slip.dancer].name} slipped {when} line {slip.line}"
+  some(neighbor) = slip.neighbor else return slipped
+  "{slipped}, {neighbor.printed_distance()} mm from {dance.dancers[neighbor.dancer].name}"
 }
 
 pub const trace_header = "seconds,dancer,x,y,z,miss,state\n"

@@ -1,4 +1,3 @@
-import ./dance
 import ./device { Phases }
 
 fn expect_plain_text(length: F64) {
