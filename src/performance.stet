@@ -203,6 +203,13 @@ pub fn Performance.new(take dance: Dance) -> Performance {
   Performance { dance: Frozen.of(dance), performers, poses }
 }
 
+// Carries on with another dance, which has had the same marks so far.
+pub fn Performance.switch_to(edit self, take dance: Dance) {
+  require @is_dancing(), @frames_played < dance.frames, dance.dancers.size == @performers.size
+
+  @dance = Frozen.of(dance)
+}
+
 pub fn Performance.is_dancing(self) -> Bool { @frames_played < @dance.frames }
 
 pub fn Performance.is_over(self) -> Bool { @frames_played >= @dance.frames + linger_frames }

@@ -1,10 +1,11 @@
 // Slows a dance, a passage at a time, until nobody slips. README.md gives the rules.
+import parallel
 import ./dance { Dance }
 import ./device { Phases }
 import ./performance { Performance }
 import ./slip { Slip }
 import ./solver { Solver }
-import ./timing { Factor, Span }
+import ./timing { Factor, Span, Timing }
 
 pub data Mended {
   performance: Performance,  // of the new dance
@@ -17,42 +18,69 @@ pub data Slowing { passage: Span, factor: Factor, slip: Slip }
 // A slip that slowing can't mend. There's no passage if none had started.
 pub data Unmendable { passage: Span?, slip: Slip }
 
+// Slowing a passage changes nothing before it. So the blame never moves back to an earlier one, and
+// the next try can resume from just before the passage.
 pub fn mend(written: Dance, within: F64?) -> Mended {
   var timing = written.timing(), first_slips = Map<Size, Slip>()
+  var checkpoint = Stage { performance: Performance(written), solver: Solver(written.dancers.size) }
   loop {
-    var performance = Performance(written.retimed(timing))
-    some(slip) = fly_until_slip(edit performance, within) else {
+    var stage = copy checkpoint
+    some(slip) = stage.fly_until_slip(timing, within, edit checkpoint) else {
       slowings = first_slips.map((number, first) => {
         passage = timing.passages[number]
         Slowing { passage: passage.span, factor: passage.factor, slip: first }
       })
 
-      return Mended { performance, slowings }
+      return Mended { performance: stage.performance, slowings }
     }
 
-    // Slowing a passage changes nothing before it. So the blame never moves back to an earlier one.
     blamed = timing.passage_before(slip.frame) else fail Unmendable { passage: none, slip }
     passage = timing.passages[blamed]
     factor = passage.factor.next() else fail Unmendable { passage: passage.span, slip }
     timing.slow(blamed, factor)
     if not first_slips.has(blamed) { first_slips[blamed] = slip }
+    checkpoint.performance.switch_to(written.retimed(timing))
   }
 }
 
-fn fly_until_slip(edit performance: Performance, within: F64?) -> Slip? {
-  var solver = Solver(performance.performers.size), frames = List<Phases>()
-  while not performance.is_over() {
-    if performance.is_dancing() {
-      played = performance.frames_played
-      count = performance.batch_after(played)
-      solver.solve_batch(performance.dance.value, played, count, edit frames)
-      performance.play(frames)
-    } else {
-      performance.linger()
-    }
+// A performance, and a solver that has solved just the frames that it has played.
+data Stage { performance: Performance, solver: Solver }
 
-    if slip.find(performance, within) is some(found) { return found }
+// Each try wastes a batch or two, so they're shorter than in a live run.
+const max_batch_frames = 64
+
+// Moves the checkpoint along, to the batch in which the latest passage started.
+fn Stage.fly_until_slip(edit self, timing: Timing, within: F64?, edit checkpoint: Stage) -> Slip? {
+  choreography = copy @performance.dance
+  var ahead = copy @solver, frames = List<Phases>(), next_frames = List<Phases>()
+  resumed = @performance.frames_played
+  ahead.solve_batch(choreography.value, resumed, @batch_after(resumed), edit frames)
+  while @performance.is_dancing() {
+    (played, solved) = (@performance.frames_played, @performance.frames_played + frames.size)
+    before = Stage { performance: @performance, solver: replace(edit @solver, ahead) }
+
+    // As in a live run, the solver works a batch ahead, and has to come second.
+    count = @batch_after(solved)
+    _ = parallel.both_complete(
+      () => @performance.play(frames),
+      () => ahead.solve_batch(choreography.value, solved, count, edit next_frames),
+    )
+
+    found = slip.find(@performance, within)
+    reached = found?.frame else solved
+    if timing.passage_before(reached) != timing.passage_before(played) { checkpoint = before }
+    if found is not none { return found }
+    swap(edit frames, edit next_frames)
+  }
+
+  while not @performance.is_over() {
+    @performance.linger()
+    if slip.find(@performance, within) is some(found) { return found }
   }
 
   none
+}
+
+fn Stage.batch_after(self, played: Size) -> Size {
+  min(@performance.batch_after(played), max_batch_frames)
 }

@@ -22,3 +22,25 @@ for STET_CORES in 1 4; do
   expect_quick perform "$carousel" --save phases --trace live.csv
   expect_quick replay phases --trace again.csv
 done
+
+# Prints the seconds of processor time that a command takes, if it has the expected exit code.
+seconds_for() (
+  expected_code=$1 code=0
+  shift
+  ./crumbs "$@" > answer || code=$?
+  [ "$code" -eq "$expected_code" ] || { echo "$*: exited with $code" >&2; exit 1; }
+  times > used
+  awk -F '[ms ]+' 'NR == 2 { print 60 * ($1 + $3) + $2 + $4 }' used
+)
+
+# A two-minute show with twenty passages to slow takes at most five times as long to rehearse as to
+# perform.
+awk -v cast=8 -v steps=1 -f "$project/test/leaps.awk" > leaps.dance
+performing=$(seconds_for 1 perform leaps.dance)
+rehearsing=$(seconds_for 0 rehearse leaps.dance --write safe.dance)
+awk "BEGIN { exit !($rehearsing <= 5 * $performing) }" ||
+  { echo "rehearsing took $rehearsing s, and performing $performing s"; exit 1; }
+
+[ "$(grep -c '^Slowed' answer)" -eq 20 ]
+./crumbs perform safe.dance > report
+tail -n +21 answer | cmp - report
