@@ -85,39 +85,41 @@ pub fn Dance.timing(self) -> Timing {
 // Returns the slowed dance, and its choreography with the new times. A rehearsal does this for
 // every try, so it doesn't take the time to read that text again.
 pub fn Dance.retimed(self, timing: Timing) -> Dance {
-  var dancers = List<Dancer>(), changed = Map<Int, Length>()
+  var dancers = List<Dancer>(), changes = List<(Int, Length)>()
   for dancer in @dancers {
     slowed = dancer.route.retimed(timing) catch _ {
       fail Mistake { line: none, problem: :too_long }
     }
 
-    written = dancer.route.lengths()
-    for move, frames in slowed.lengths() {
-      if frames != written[move] { changed[dancer.lines[move + 1]] = frames }
+    for move, line in dancer.lines[1..] {
+      frames = slowed.length_of(move)
+      if frames != dancer.route.length_of(move) { changes.push((line, frames)) }
     }
 
     dancers.push(Dancer { name: dancer.name, route: slowed, lines: dancer.lines })
   }
 
-  Dance { source: with_times(@source, changed), dancers, frames: timing.moved(@frames) }
+  Dance { source: with_times(@source, changes), dancers, frames: timing.move_all([@frames])[0] }
 }
 
-// Replaces the times on the lines that have these numbers.
-fn with_times(source: Str, times: Map<Int, Length>) -> Text {
-  var rewritten = ""
-  for index, line in source.split_inclusive('\n') {
-    some(frames) = times.get(index + 1) else {
-      rewritten.add(line)
-      continue
+// Each change has a line's number and its new time. They're in the order of the lines.
+fn with_times(source: Str, changes: [(Int, Length)]) -> Text {
+  var rewritten = "", copied = 0, line = 1, line_start = 0
+  for (changed_line, frames) in changes {
+    while line < changed_line {
+      line_start += source[line_start..].find_or_end('\n') + 1
+      line += 1
     }
 
     // Every move has its time as its last word.
-    move = line.cut('#').0.trim_end()
+    move = source[line_start..].cut('\n').0.cut('#').0.trim_end()
     old_time = move.words().last() else panic("a move's line is blank")
-    milliseconds = frames * (1000 / device.frames_per_second)
-    rewritten.add("{move.trim_suffix(old_time)}{milliseconds}ms{line[move.size..]}")
+    rewritten.add(source[copied..line_start + move.size - old_time.size])
+    rewritten.add("{frames * (1000 / device.frames_per_second)}ms")
+    copied = line_start + move.size
   }
 
+  rewritten.add(source[copied..])
   rewritten
 }
 

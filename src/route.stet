@@ -22,71 +22,86 @@ pub type Refusal = off_stage | too_long
 
 pub type Length = Size where it >= 1
 
+data Figure { from: Point, move: Move }
+
+// A figure with its times.
 data Leg { from: Point, move: Move, first_frame: Size, frames: Length }
 
 spec fn Leg.end_frame(self) -> Int { @first_frame + @frames }
 
 pub type Route {
-  legs: List<Leg> = [],
+  figures: Frozen<List<Figure>>,        // shared by all of a rehearsal's tries
+  pub readonly cues: List<Size> = [0],  // when each figure starts, and then when the last one ends
   pub readonly end: Point,
   pub readonly frames: Size = 0,  // how long it takes to reach the end
 }
-  // The legs follow each other with no gap, and fill the route's time.
-  claim if @legs.is_empty() { @frames == 0 } else { @legs[0].first_frame == 0 }
-  claim every i, leg in @legs {
-    leg.end_frame() == if i + 1 < @legs.size { @legs[i + 1].first_frame } else { @frames }
-  }
-  claim every j in 0..@legs.size {
-    @legs[j].end_frame() <= @frames
-      and every i in 0..j { @legs[i].end_frame() <= @legs[j].first_frame }
+  // The figures follow each other with no gap, and fill the route's time.
+  claim @cues.size == @figures.value.size + 1
+  claim @cues[0] == 0 and @cues[@cues.size - 1] == @frames
+  claim every j in 0..@cues.size {
+    every i in 0..j { @cues[i] < @cues[j] }
   }
 
 pub fn Route.new(start: Point) -> Route {
   if not is_on_stage(start) { fail Refusal.off_stage }
-  Route { end: start }
+  Route { figures: Frozen.of(List<Figure>()), end: start }
 }
 
 pub fn Route.add(edit self, move: Move, frames: Length) {
   if not move.stays_on_stage(@end) { fail Refusal.off_stage }
   total = Size.of(@frames + frames) else fail Refusal.too_long
 
-  @legs.push(Leg { from: @end, move, first_frame: @frames, frames })
+  figure = Figure { from: @end, move }
+  @figures.edit_value(figures => figures.push(figure))
+  @cues.push(total)
   @end = move.mark(@end, 1.0)
   @frames = total
 }
 
 // Returns when each glide, dash and circle starts and ends.
 pub fn Route.moving_spans(self) -> List<Span> {
-  @legs
-    .filter(leg => leg.move is not :hold)
-    .map(leg => Span { start: leg.first_frame, end: leg.first_frame + leg.frames })
+  var spans = List<Span>()
+  for i, figure in @figures.value {
+    if figure.move is not :hold { spans.push(Span { start: @cues[i], end: @cues[i + 1] }) }
+  }
+
+  spans
 }
 
-// Returns how long each move takes, holds included.
-pub fn Route.lengths(self) -> List<Length> { @legs.map(leg => leg.frames) }
+// Moves are counted from 0, holds included.
+pub fn Route.length_of(self, move: Size) -> Length {
+  require move + 1 < @cues.size
+
+  @cues[move + 1] - @cues[move]
+}
 
 pub fn Route.moves_begun_before(self, frame: Size) -> Size {
-  @legs.partition_point(leg => leg.first_frame < frame)
+  @cues[..@cues.size - 1].partition_point(start => start < frame)
 }
 
 // Returns the same moves, with each start and end where the timing puts it.
 pub fn Route.retimed(self, timing: Timing) -> Route {
-  var legs = @legs, frames: Size = 0
-  for edit leg in legs {
-    end = Size.of(timing.moved(leg.first_frame + leg.frames)) else fail Refusal.too_long
-    leg.first_frame = frames
-    leg.frames = end - frames
-    frames = end
-  }
-
-  Route { legs, end: @end, frames }
+  moved = timing.move_all(@cues)
+  frames = Size.of(moved[moved.size - 1]) else fail Refusal.too_long
+  Route { figures: @figures, cues: moved.map(cue => Size(cue)), end: @end, frames }
 }
 
 // A frame's mark comes from the leg that the frame falls in.
 pub spec fn Route.mark_at(self, frame: Int) -> Point {
   opaque
-  leg = @legs.first_where(leg => leg.first_frame <= frame < leg.end_frame()) else return @end
-  leg.mark_at(frame - leg.first_frame)
+  number = range_list(0, @figures.value.size).find_where(i => @covers(i, frame)) else return @end
+  @leg(number).mark_at(frame - @cues[number])
+}
+
+spec fn Route.covers(self, number: Int, frame: Int) -> Bool {
+  0 <= number < @cues.size - 1 and @cues[number] <= frame < @cues[number + 1]
+}
+
+fn Route.leg(self, number: Size) -> Leg {
+  require number < @figures.value.size
+
+  Figure { from, move } = @figures.value[number]
+  Leg { from, move, first_frame: @cues[number], frames: @length_of(number) }
 }
 
 spec fn Leg.mark_at(self, elapsed: Int) -> Point { @move.mark(@from, F64(elapsed) / F64(@frames)) }
@@ -109,7 +124,7 @@ fn Route.leg_at(self, frame: Size) -> Leg {
     identical(@mark_at(at), result.mark_at(at - result.first_frame))
   }
 
-  @legs[@legs.partition_point(leg => leg.first_frame <= frame) - 1]
+  @leg(@cues.partition_point(cue => cue <= frame) - 1)
 }
 
 // Gives the same marks as `mark` does for `first` and the frames after it, in less time.

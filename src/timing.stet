@@ -62,10 +62,17 @@ pub fn Timing.slow(edit self, passage: Size, factor: Factor) {
   for edit later in @passages[passage + 1..] { later.delay += added }
 }
 
-// Returns when a moment of the written dance comes in the slowed one.
-pub fn Timing.moved(self, time: Size) -> Int {
-  begun = @passages.partition_point(passage => passage.span.start < time)
-  if begun == 0 { time } else { time + @passages[begun - 1].delay_at(time) }
+// Returns when these moments of the written dance come in the slowed one.
+pub fn Timing.move_all(self, times: [Size]) -> List<Int> {
+  require times.is_sorted()
+
+  var moved = List<Int>(), begun: Size = 0
+  for time in times {
+    while begun < @passages.size and @passages[begun].span.start < time { begun += 1 }
+    moved.push(if begun == 0 { time } else { time + @passages[begun - 1].delay_at(time) })
+  }
+
+  moved
 }
 
 // Finds the last passage that starts strictly before a moment of the slowed dance.

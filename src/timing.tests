@@ -32,7 +32,7 @@ test "a moment in a slowed passage is rounded up, and later ones shift along" {
   timing.slow(0, :eightfold)
   timing.slow(0, :quarter_more)
   times: List<Size> = [0, 10, 11, 14, 15, 16, 30, 31, 32, 40]
-  expect times.map(time => timing.moved(time)) == [0, 10, 12, 15, 17, 18, 32, 35, 38, 46]
+  expect timing.move_all(times) == [0, 10, 12, 15, 17, 18, 32, 35, 38, 46]
 }
 
 test "a passage is only found after its start in the slowed dance" {
