@@ -4,7 +4,7 @@ import vectors { vec2, vec3 }
 import ./device
 import ./route { Length, Move, Route, Turn }
 import ./sound { Point }
-import ./timing { Timing }
+import ./timing { Timing, keeps_apart }
 
 pub type Dancer {
   pub readonly name: Text,
@@ -82,11 +82,56 @@ pub fn Dance.timing(self) -> Timing {
   Timing(@dancers.flat_map(dancer => dancer.route.moving_spans()))
 }
 
+// Whether two dances have the same dancers and moves, whatever their times.
+pub spec fn Dance.has_moves_of(self, other: Dance) -> Bool {
+  @dancers.size == other.dancers.size and every i, dancer in @dancers {
+    dancer.name == other.dancers[i].name and dancer.route.has_moves_of(other.dancers[i].route)
+  }
+}
+
+// Whether only times have changed, and every line's start and end is where the timing puts it.
+pub spec fn Dance.is_retiming_of(self, written: Dance, timing: Timing) -> Bool {
+  @has_moves_of(written) and every i, dancer in written.dancers {
+    every n, cue in dancer.route.cues { @dancers[i].route.cues[n] == timing.moved(cue) }
+  }
+}
+
+// Take any two starts or ends of lines, of one dancer or of two. Retiming leaves them in order and
+// at least as far apart, and together if they were.
+pub proof fn retiming_keeps_order(
+  written: Dance,
+  slowed: Dance,
+  timing: Timing,
+  first: Size,
+  m: Size,
+  second: Size,
+  n: Size,
+) {
+  require slowed.is_retiming_of(written, timing)
+  require first < written.dancers.size, m < written.dancers[first].route.cues.size
+  require second < written.dancers.size, n < written.dancers[second].route.cues.size
+
+  spec gap = written.dancers[second].route.cues[n] - written.dancers[first].route.cues[m]
+  spec new_gap = slowed.dancers[second].route.cues[n] - slowed.dancers[first].route.cues[m]
+  claim if gap >= 0 { new_gap >= gap }
+  claim if gap == 0 { new_gap == 0 }
+
+  keeps_apart(timing, written.dancers[first].route.cues[m], written.dancers[second].route.cues[n])
+}
+
 // Returns the slowed dance, and its choreography with the new times. A rehearsal does this for
 // every try, so it doesn't take the time to read that text again.
 pub fn Dance.retimed(self, timing: Timing) -> Dance {
+  claim if succeeds { result.is_retiming_of(self, timing) }
+
   var dancers = List<Dancer>(), changes = List<(Int, Length)>()
-  for dancer in @dancers {
+  for done, dancer in @dancers {
+    invariant dancers.size == done and every i, new in dancers {
+      new.name == @dancers[i].name
+        and new.route.has_moves_of(@dancers[i].route)
+        and every n, cue in @dancers[i].route.cues { new.route.cues[n] == timing.moved(cue) }
+    }
+
     slowed = dancer.route.retimed(timing) catch _ {
       fail Mistake { line: none, problem: :too_long }
     }

@@ -3,7 +3,7 @@ import math { pi }
 import vectors { Vec2, Vec3, vec2, vec3 }
 import cpu/simd512
 import ./sound { Point }
-import ./timing { Span, Timing }
+import ./timing { Span, Timing, keeps_apart }
 
 // Marks have to be this close to the center, in mm. That's over the boards and clear of the meshes.
 pub const stage_reach = 80.0
@@ -79,8 +79,25 @@ pub fn Route.moves_begun_before(self, frame: Size) -> Size {
   @cues[..@cues.size - 1].partition_point(start => start < frame)
 }
 
+// Whether two routes differ in nothing but their times.
+pub spec fn Route.has_moves_of(self, other: Route) -> Bool {
+  identical(@figures.value, other.figures.value) and identical(@end, other.end)
+}
+
 // Returns the same moves, with each start and end where the timing puts it.
 pub fn Route.retimed(self, timing: Timing) -> Route {
+  claim if succeeds { result.has_moves_of(self) }
+  claim if succeeds {
+    every i, cue in @cues { result.cues[i] == timing.moved(cue) }
+  }
+
+  prove every a: Int, b: Int {
+    if a < b { timing.moved(a) < timing.moved(b) }
+  } by {
+    keeps_apart(timing, a, b)
+  }
+
+  proof keeps_apart(timing, 0, 0)
   moved = timing.move_all(@cues)
   frames = Size.of(moved[moved.size - 1]) else fail Refusal.too_long
   Route { figures: @figures, cues: moved.map(cue => Size(cue)), end: @end, frames }
