@@ -70,3 +70,30 @@ pub spec fn Flight.landed(self) -> Int? {
 
   if @crumb().is_on_floor() { @phases.size } else { none }
 }
+
+// Whether all that's known of two flights is the same.
+pub spec fn Flight.went_as(self, other: Flight) -> Bool {
+  identical(@crumb(), other.crumb())
+    and identical(@miss(), other.miss())
+    and identical(@worst_miss(), other.worst_miss())
+    and @left() == other.left()
+    and @landed() == other.landed()
+}
+
+// A flight doesn't depend on the marks that are still to come.
+pub proof fn ignores_later_marks(flight: Flight, other: Flight) {
+  require flight.phases == other.phases
+  require every time in 0..=flight.phases.size {
+    identical(flight.route.mark_at(time), other.route.mark_at(time))
+  }
+
+  decreases flight.phases.size
+
+  claim flight.went_as(other)
+  claim every time in 0..=flight.phases.size { flight.up_to(time).went_as(other.up_to(time)) }
+
+  before = flight.phases.size - 1
+  if before >= 0 {
+    ignores_later_marks(flight.up_to(before), other.up_to(before))
+  }
+}

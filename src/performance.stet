@@ -5,7 +5,7 @@ import ./crumb { Crumb }
 import ./dance { Dance }
 import ./device { Phases }
 import ./duet
-import ./flight { Flight }
+import ./flight { Flight, ignores_later_marks }
 import ./route { Route }
 import ./sound { Point }
 
@@ -203,11 +203,28 @@ pub fn Performance.new(take dance: Dance) -> Performance {
   Performance { dance: Frozen.of(dance), performers, poses }
 }
 
-// Carries on with another dance, which has had the same marks so far.
-pub fn Performance.switch_to(edit self, take dance: Dance) {
-  require @is_dancing(), @frames_played < dance.frames, dance.dancers.size == @performers.size
+// Carries on with a retimed dance, which has had the same marks so far.
+pub fn Performance.switch_to(edit self, take retimed: Dance) {
+  proved require retimed.has_moves_of(@dance.value)
+  require @frames_played < retimed.frames
 
-  @dance = Frozen.of(dance)
+  claim identical(@dance.value, retimed) and @phases == old @phases
+
+  for i, dancer in retimed.dancers {
+    invariant every k in 0..i {
+      @flight(k).went_as(Flight { route: retimed.dancers[k].route, phases: @phases })
+    }
+
+    if not dancer.route.agrees_until(@dance.dancers[i].route, @frames_played) {
+      panic("retiming changed a frame that had been played")
+    }
+
+    proof ignores_later_marks(@flight(i), Flight { route: dancer.route, phases: @phases })
+  }
+
+  @dance = Frozen.of(retimed)
+  @poses = List.filled(@performers.size, List<Pose>())
+  @latest_frames = 0
 }
 
 pub fn Performance.is_dancing(self) -> Bool { @frames_played < @dance.frames }

@@ -21,9 +21,13 @@ pub data Unmendable { passage: Span?, slip: Slip }
 // Slowing a passage changes nothing before it. So the blame never moves back to an earlier one, and
 // the next try can resume from just before the passage.
 pub fn mend(written: Dance, within: F64?) -> Mended {
+  claim if succeeds { result.performance.can_be_judged() }
+
   var timing = written.timing(), first_slips = Map<Size, Slip>()
   var checkpoint = Stage { performance: Performance(written), solver: Solver(written.dancers.size) }
   loop {
+    invariant checkpoint.performance.dance.value.has_moves_of(written)
+
     var stage = copy checkpoint
     some(slip) = stage.fly_until_slip(timing, within, edit checkpoint) else {
       slowings = first_slips.map((number, first) => {
@@ -51,6 +55,12 @@ const max_batch_frames = 64
 
 // Moves the checkpoint along, to the batch in which the latest passage started.
 fn Stage.fly_until_slip(edit self, timing: Timing, within: F64?, edit checkpoint: Stage) -> Slip? {
+  proved require identical(checkpoint.performance.dance, @performance.dance)
+
+  claim identical(@performance.dance, old @performance.dance)
+  claim identical(checkpoint.performance.dance, @performance.dance)
+  claim if result is none { @performance.can_be_judged() }
+
   choreography = copy @performance.dance
   var ahead = copy @solver, frames = List<Phases>(), next_frames = List<Phases>()
   resumed = @performance.frames_played

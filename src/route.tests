@@ -87,3 +87,18 @@ test "a run of marks is exactly those of each frame" (seed: u64, first: u8, coun
   route.fill_marks(first, edit marks)
   expect marks == List.filled_by(count, i => route.mark(first + i))
 }
+
+fn paced(wait: Length, dash: Length) -> Route {
+  var route = Route(vec3(0.0, 0.0, 0.0))
+  route.add(:hold, wait)
+  route.add(:dash(vec3(20.0, 0.0, 0.0)), dash)
+  route
+}
+
+test "two pacings of a route agree until a change could show" {
+  frame = each(0..40)
+  expect paced(10, 5).agrees_until(paced(10, 5), frame)
+  expect paced(10, 5).agrees_until(paced(10, 8), frame) == (frame <= 10)
+  expect paced(10, 5).agrees_until(paced(20, 5), frame) == (frame < 10)
+  expect paced(20, 5).agrees_until(paced(10, 5), frame) == (frame < 10)
+}
