@@ -71,6 +71,14 @@ pub spec fn Flight.landed(self) -> Int? {
   if @crumb().is_on_floor() { @phases.size } else { none }
 }
 
+// Whether, at this time, the crumb had kept to its trap and was no more than `within` from its
+// mark.
+pub spec fn Flight.is_steady_at(self, time: Int, within: F64?) -> Bool {
+  0 <= time <= @phases.size
+    and @up_to(time).left() is none
+    and if within is some(limit) { @up_to(time).miss() <= limit } else { true }
+}
+
 // Whether all that's known of two flights is the same.
 pub spec fn Flight.went_as(self, other: Flight) -> Bool {
   identical(@crumb(), other.crumb())

@@ -209,10 +209,18 @@ pub fn Performance.switch_to(edit self, take retimed: Dance) {
   require @frames_played < retimed.frames
 
   claim identical(@dance.value, retimed) and @phases == old @phases
+  claim every i in 0..@performers.size {
+    every time in 0..=@frames_played {
+      (old self).flight(i).up_to(time).went_as(@flight(i).up_to(time))
+    }
+  }
 
   for i, dancer in retimed.dancers {
     invariant every k in 0..i {
-      @flight(k).went_as(Flight { route: retimed.dancers[k].route, phases: @phases })
+      switched = Flight { route: retimed.dancers[k].route, phases: @phases }
+      @flight(k).went_as(switched) and every time in 0..=@frames_played {
+        @flight(k).up_to(time).went_as(switched.up_to(time))
+      }
     }
 
     if not dancer.route.agrees_until(@dance.dancers[i].route, @frames_played) {
@@ -236,6 +244,13 @@ pub fn Performance.is_over(self) -> Bool { @frames_played >= @dance.frames + lin
 pub spec fn Performance.can_be_judged(self) -> Bool {
   @phases.size == @dance.frames + 1000
     and every n in @dance.frames..@phases.size { @phases[n] == @phases[@dance.frames - 1] }
+}
+
+// Whether nobody slipped in the first few frames.
+pub spec fn Performance.is_steady_for(self, frames: Int, within: F64?) -> Bool {
+  every i in 0..@performers.size {
+    every time in 1..=frames { @flight(i).is_steady_at(time, within) }
+  }
 }
 
 pub fn Performance.is_flawless(self) -> Bool {

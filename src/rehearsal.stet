@@ -10,6 +10,7 @@ import ./timing { Factor, Span, Timing }
 pub data Mended {
   performance: Performance,  // of the new dance
   slowings: List<Slowing>,   // in time order
+  timing: ProofOnly<Timing>,
 }
 
 // A passage as it was written, and the first slip that was blamed on it.
@@ -21,12 +22,25 @@ pub data Unmendable { passage: Span?, slip: Slip }
 // Slowing a passage changes nothing before it. So the blame never moves back to an earlier one, and
 // the next try can resume from just before the passage.
 pub fn mend(written: Dance, within: F64?) -> Mended {
-  claim if succeeds { result.performance.can_be_judged() }
+  claim if succeeds {
+    result.performance.dance.value.is_retiming_of(written, result.timing)
+  }
+
+  // Nobody slips in the new dance, or in the second after it.
+  claim if succeeds {
+    result.performance.can_be_judged()
+      and result.performance.is_steady_for(result.performance.frames_played, within)
+  }
 
   var timing = written.timing(), first_slips = Map<Size, Slip>()
-  var checkpoint = Stage { performance: Performance(written), solver: Solver(written.dancers.size) }
+  var checkpoint = Stage {
+    performance: Performance(written.retimed(timing)),
+    solver: Solver(written.dancers.size),
+  }
+
   loop {
-    invariant checkpoint.performance.dance.value.has_moves_of(written)
+    invariant checkpoint.performance.dance.value.is_retiming_of(written, timing)
+    invariant checkpoint.is_steady(within)
 
     var stage = copy checkpoint
     some(slip) = stage.fly_until_slip(timing, within, edit checkpoint) else {
@@ -35,7 +49,7 @@ pub fn mend(written: Dance, within: F64?) -> Mended {
         Slowing { passage: passage.span, factor: passage.factor, slip: first }
       })
 
-      return Mended { performance: stage.performance, slowings }
+      return Mended { performance: stage.performance, slowings, timing: proof_only(timing) }
     }
 
     blamed = timing.passage_before(slip.frame) else fail Unmendable { passage: none, slip }
@@ -50,16 +64,22 @@ pub fn mend(written: Dance, within: F64?) -> Mended {
 // A performance, and a solver that has solved just the frames that it has played.
 data Stage { performance: Performance, solver: Solver }
 
+spec fn Stage.is_steady(self, within: F64?) -> Bool {
+  @performance.is_steady_for(@performance.frames_played, within)
+}
+
 // Each try wastes a batch or two, so they're shorter than in a live run.
 const max_batch_frames = 64
 
 // Moves the checkpoint along, to the batch in which the latest passage started.
 fn Stage.fly_until_slip(edit self, timing: Timing, within: F64?, edit checkpoint: Stage) -> Slip? {
   proved require identical(checkpoint.performance.dance, @performance.dance)
+  proved require @is_steady(within), checkpoint.is_steady(within)
 
   claim identical(@performance.dance, old @performance.dance)
   claim identical(checkpoint.performance.dance, @performance.dance)
-  claim if result is none { @performance.can_be_judged() }
+  claim checkpoint.is_steady(within)
+  claim if result is none { @performance.can_be_judged() and @is_steady(within) }
 
   choreography = copy @performance.dance
   var ahead = copy @solver, frames = List<Phases>(), next_frames = List<Phases>()

@@ -54,7 +54,7 @@ fn plain_try(text: Str, within: F64?) -> (Performance, Slip?) {
   (performance, none)
 }
 
-fn plain_mend(lines: [Line], within: F64?) -> Mended {
+fn plain_mend(lines: [Line], within: F64?) -> (Performance, List<Slowing>) {
   var passages = plain_passages(lines), blames = List<(Int, Slip)>()
   loop {
     (performance, found) = plain_try(plain_text(lines, passages), within)
@@ -66,7 +66,7 @@ fn plain_mend(lines: [Line], within: F64?) -> Mended {
         slowings.push(Slowing { passage: Span { start, end }, factor, slip: first })
       }
 
-      return Mended { performance, slowings }
+      return (performance, slowings)
     }
 
     blamed = passages.find_last_where(passage => plain_time(passage.0, passages) < slip.frame)
@@ -104,7 +104,7 @@ fn random_lines(seed: u64) -> List<Line> {
 
 fn expect_as_model(lines: [Line], within: F64?) {
   written = dance.parse(plain_text(lines, []))
-  expected = plain_mend(lines, within) catch Unmendable(expected) {
+  (performance, slowings) = plain_mend(lines, within) catch Unmendable(expected) {
     _ = mend(written, within) catch Unmendable(actual) {
       expect actual == expected
       return
@@ -114,9 +114,9 @@ fn expect_as_model(lines: [Line], within: F64?) {
   }
 
   actual = mend(written, within)
-  expect actual.slowings == expected.slowings
-  expect actual.performance.dance.value == expected.performance.dance.value
-  expect actual.performance.performers == expected.performance.performers
+  expect actual.slowings == slowings
+  expect actual.performance.dance.value == performance.dance.value
+  expect actual.performance.performers == performance.performers
 }
 
 test "a rehearsal agrees with the model to the last bit" {

@@ -17,9 +17,28 @@ pub data Neighbor { dancer: Size, distance: F64 }
 // Returns the earliest slip in the latest batch, and the first dancer's on a tie. Without `within`,
 // a crumb only has to stay in its trap.
 pub fn find(performance: Performance, within: F64?) -> Slip? {
+  proved require performance.is_steady_for(
+    performance.frames_played - performance.latest_frames,
+    within,
+  )
+
+  claim if result is some(slip) {
+    slip.dancer < performance.performers.size
+      and 1 <= slip.frame <= performance.frames_played
+      and not performance.flight(slip.dancer).is_steady_at(slip.frame, within)
+      and performance.is_steady_for(slip.frame - 1, within)
+      and every i in 0..slip.dancer { performance.flight(i).is_steady_at(slip.frame, within) }
+  } else {
+    performance.is_steady_for(performance.frames_played, within)
+  }
+
   earlier = performance.frames_played - performance.latest_frames
   for n in 0..performance.latest_frames {
+    invariant performance.is_steady_for(earlier + n, within)
+
     for dancer in 0..performance.performers.size {
+      invariant every i in 0..dancer { performance.flight(i).is_steady_at(earlier + n + 1, within) }
+
       if not is_steady(performance.pose(dancer, n), within) {
         return Slip(performance.dance.value, dancer, earlier + n + 1)
       }
