@@ -251,6 +251,8 @@ pub proof fn replay_is_the_same(live: Performance, again: Performance) {
 }
 
 fn rehearse(file: cli.File, options: RehearseOptions) -> Answer {
+  claim before io.save_or_print(_, _) { rehearsal.mend returned _ }
+
   refuse_overlap(file, options.write, io.is_same_file)
 
   written = read_dance(file)
@@ -264,7 +266,12 @@ fn rehearse(file: cli.File, options: RehearseOptions) -> Answer {
     }
   }
 
-  with_output(options.write, add => add(mended.performance.dance.source))
+  // `perform` has to read the new text as just the dance that was flown.
+  flown = mended.performance.dance.value
+  reread = dance.parse(flown.source) catch _ { panic("the new dance can't be read") }
+  if reread != flown { panic("the new dance isn't the one that was flown") }
+
+  with_output(options.write, add => add(flown.source))
   Answer { text: report.mended_summary(mended), is_flawless: true }
 }
 

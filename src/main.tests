@@ -468,3 +468,19 @@ test "--within has to be above 0 and at most 4.2" with scenarios {
     }
   })
 }
+
+test "a rehearsal can't replace its dance through a link" with scenarios {
+  with_tool(() => {
+    make_link("calm", "latest")
+    expect run_command("rehearse calm --write latest")
+      == CommandResult { exit_code: 2, stderr: "crumbs: latest would overwrite calm\n" }
+  })
+}
+
+test "whatever fails, a written dance is the old one or the new one" with scenarios {
+  set_time_limit(120s)
+  with_tool(() => {
+    write_file("safe", "an earlier dance")
+    check_all_or_nothing("rehearse calm --write safe")
+  })
+}

@@ -79,18 +79,18 @@ fn plain_mend(lines: [Line], within: F64?) -> (Performance, List<Slowing>) {
 }
 
 // Short moves, some of them too quick, and holds that spread them over several batches.
-fn random_lines(seed: u64) -> List<Line> {
+fn random_lines(seed: u64, max_cast: Int = 2) -> List<Line> {
   var rng = random.new(seed), lines = List<Line>()
-  for dancer in 0..1 + rng.below(2) {
-    y = 60 * dancer - 30
+  for dancer in 0..1 + rng.below(max_cast) {
+    y = 60 * (dancer % 2) - 30
     lines.push(Line { words: "dancer d{dancer} at 0 {y} 0", start: 0, end: 0 })
     var time: Size = 0
     for _ in 0..2 + rng.below(4) {
       (words, longest): (Text, Int) = match rng.below(4) {
         0 => ("hold", 2 * max_batch_frames)
-        1 => ("glide to {rng.below(20)} {y} {rng.below(5)} in", 20)
-        2 => ("dash to {rng.below(20)} {y} {rng.below(5)} in", 30)
-        else => ("circle {rng.below(40)} around 0 0 in", 20)
+        1 => ("glide to {rng.below(8)} {y} {rng.below(5)} in", 20)
+        2 => ("dash to {rng.below(8)} {y} {rng.below(5)} in", 30)
+        else => ("circle {rng.below(15)} around 0 0 in", 20)
       }
 
       end = time + 1 + rng.below(longest)
@@ -117,6 +117,32 @@ fn expect_as_model(lines: [Line], within: F64?) {
   expect actual.slowings == slowings
   expect actual.performance.dance.value == performance.dance.value
   expect actual.performance.performers == performance.performers
+}
+
+test "passages, new times and blame agree with the model" (
+  seed: u64,
+  slowings: List<(u8, Factor)>,
+) {
+  lines = random_lines(seed, max_cast: 6)
+  written = dance.parse(plain_text(lines, []))
+  var timing = written.timing(), passages = plain_passages(lines)
+  for (choice, factor) in slowings {
+    if passages.is_empty() { break }
+    number = Int(choice) % passages.size
+    timing.slow(number, factor)
+    passages[number].2 = factor.value()
+  }
+
+  expect timing.passages.map(each => (each.span.start, each.span.end, each.factor.value()))
+    == passages
+
+  slowed = written.retimed(timing)
+  expect slowed == dance.parse(plain_text(lines, passages))
+
+  starts = passages.map(passage => plain_time(passage.0, passages))
+  for time in 0..=slowed.frames {
+    expect timing.passage_before(time) == starts.find_last_where(start => start < time)
+  }
 }
 
 test "a rehearsal agrees with the model to the last bit" {

@@ -78,3 +78,10 @@ expect_kept_apart() {
 expect_kept_apart show perform gentle.dance --save
 expect_kept_apart trace.csv perform gentle.dance --trace
 expect_kept_apart trace.csv replay show --trace
+expect_kept_apart gentle.dance rehearse gentle.dance --write
+
+# If a dance can't be mended, nothing goes where the new one would have.
+printf 'dancer A at 0 0 0\ndash to 60 0 0 in 1ms\n' > hopeless.dance
+expect_exit 1 "$PROGRAM" rehearse hopeless.dance --write /dev/stdout
+cmp out /dev/null
+expect_text err "Can't mend 0.000 s to 0.001 s: A slipped on line 2."
