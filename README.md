@@ -1,7 +1,8 @@
 # Levitating Crumb Ballet
 
 `crumbs` turns choreography into phases for a simulated ultrasound array, flies crumbs in the
-resulting traps, and reports who fell and when. Build it with `stet build -o tmp/crumbs`.
+resulting traps, and reports who fell and when. It can also [slow a dance until it holds](#rehearsing).
+Build it with `stet build -o tmp/crumbs`.
 
     $ tmp/crumbs perform dances/lurch.dance --save tmp/lurch.phases
     Grace  held     within 0.4 mm of its mark
@@ -64,6 +65,45 @@ A larger cast is allowed too, but can lose a crumb even beyond 40 mm.
 | six | 4 |
 | eight | 44 |
 
+## Rehearsing
+
+`crumbs rehearse DANCE [--write FILE] [--within MM]` slows a dance until nobody slips.
+
+    $ tmp/crumbs rehearse duet.dance --write safe.dance
+    Slowed 0.100 s to 0.145 s by 3: Al slipped on line 3, 55.5 mm from Bo.
+    Slowed 0.645 s to 0.675 s by 4: Al slipped on line 5, 57.5 mm from Bo.
+    Al  held  within 3.4 mm of its mark
+    Bo  held  within 0.2 mm of its mark
+    2 of 2 crumbs held through 1,325 frames (1.325 s) and 1 s after.
+
+- A crumb *slips* at the first frame that leaves it out of its trap, or more than MM from its mark.
+  The second after the dance counts. MM must be above 0 and at most 4.2.
+- Glides, dashes and circles that overlap in time, directly or through others, make one *passage*.
+  Merely touching isn't overlapping, and holds join nothing.
+- Slowing a passage by F takes the moment t ms into it to t × F, rounded up. Everything later shifts
+  along, for all dancers, holds included.
+- The earliest slip (the first dancer's, on a tie) is blamed on the last passage that starts strictly
+  before it. That gets its next F of 1.25, 1.5, 2, 3, 4, 6 and 8, and the dance is tried again.
+
+A `Slowed` line has the passage's times as written, and the first slip that was blamed on it. The
+distance is from that dancer's mark to the nearest other, and among those that print alike the first
+dancer is named. A dancer who had finished slipped `after` its last line. Then comes the report that
+`perform` gives the new dance, and the exit code is 0.
+
+`--write` saves the new dance, under the same rules as the other outputs. Each time that changed
+becomes whole milliseconds, and every other byte stays.
+
+If the blamed passage is already at 8, or none has started, the answer is one line about that slip.
+The exit code is 1, and FILE is untouched.
+
+    Can't mend 0.000 s to 0.500 s: Al slipped on line 2, 10.1 mm from Bo.
+    Can't mend the opening: Bo slipped after line 3, 6.7 mm from Al.
+
+Rehearsing has two limits:
+- **Slowing seldom helps marks that come too close.** If the distance is small, move them apart.
+- **A swing left by one passage can get the next one blamed.** If a gentle passage is slowed or can't
+  be mended, look at the one before it.
+
 ## The model
 
 - **Array.** Two boards of 16 × 16 piston transducers face each other, 240 mm apart. They run at
@@ -93,6 +133,11 @@ slow/show.awk prints a two-minute show for eight crumbs. On four otherwise idle 
 
 Over half of that memory is the program's own code. Each frame is solved from the one before, so
 more cores wouldn't make this show faster.
+
+A rehearsal resumes each try from just before the blamed passage. test/leaps.awk prints a two-minute
+show for eight crumbs with twenty short passages to slow. Rehearsing it takes about 1.5 times as long
+as performing it, or 3.5 times if it has a line for nearly every frame. A slip that comes long after
+its passage starts costs more, since each try flies that stretch again.
 
 ## What's proved, and what's tested
 
@@ -127,6 +172,13 @@ Proved:
   accepted is only tested, and damage that leaves a valid recording can't be noticed.
 - **Reuse.** The solver works out propagation terms at most twice a frame, since there are two boards,
   and not in each iteration. That they're the right terms is only tested.
+- **Retiming.** A rehearsed dance has the same dancers and moves, and each start and end is where the
+  rule for slowing puts it. No two of them come closer or change places, and those that coincided
+  still do. Finding the passages, and keeping the other bytes of the text, are only tested.
+- **Slips.** The slip that's found is the earliest, and the first dancer's on a tie. A dance is only
+  mended, and FILE only written, once it's been flown to the end of the extra second with no slip.
+  That a resumed try has the very phases that `perform` would solve is only tested. So are the blame,
+  the choice of F, giving up, and the `Slowed` and `Can't mend` lines.
 
 Checked at run time:
 - A proof can't see through the library's scheduler, which shares the crumbs among the cores. So after
@@ -134,6 +186,9 @@ Checked at run time:
   right frames, and stops if not. The proof about flights rests on that check.
 - Nor can it see that the library's save runs the code that it's given. So each command checks that
   the performance took place, and stops if not. The proof about the ending rests on that check.
+- Before a rehearsal resumes, it checks that slowing changed no mark that had been flown, and stops if
+  it did. The proof about slips rests on that check.
+- A rehearsal reads its new text back, and stops if that isn't the dance that it flew.
 
 Tested:
 - The tolerances above, against a separate plain version in F64, on generated points and phases.
@@ -149,6 +204,10 @@ Tested:
 - Recordings that are cut short or have a bit flipped are refused.
 - The input, the outputs and the report don't overwrite each other, through links or `/dev/stdout`.
 - Six crumbs for 6,000 frames take under 3 s of processor time, live or in a replay (test/speed.sh).
+- A rehearsal agrees to the last bit with a plain model that flies every try from the start, and
+  `perform` gives the written dance the same report.
+- Rehearsing the show of test/leaps.awk takes at most five times the processor time of performing it.
 
 `PROGRAM=tmp/crumbs slow/speed.sh` flies a twenty-minute dance and a crowd of 400.
 slow/show.sh times the two-minute show, and checks its output.
+slow/rehearsal.sh times rehearsals by the clock, with up to 800,000 lines.
