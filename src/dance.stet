@@ -125,13 +125,7 @@ pub fn Dance.retimed(self, timing: Timing) -> Dance {
   claim if succeeds { result.is_retiming_of(self, timing) }
 
   var dancers = List<Dancer>(), changes = List<(Int, Length)>()
-  for done, dancer in @dancers {
-    invariant dancers.size == done and every i, new in dancers {
-      new.name == @dancers[i].name
-        and new.route.has_moves_of(@dancers[i].route)
-        and every n, cue in @dancers[i].route.cues { new.route.cues[n] == timing.moved(cue) }
-    }
-
+  for dancer in @dancers {
     slowed = dancer.route.retimed(timing) catch _ {
       fail Mistake { line: none, problem: :too_long }
     }

@@ -40,6 +40,8 @@ pub fn mend(written: Dance, within: F64?) -> Mended {
 
   loop {
     invariant checkpoint.performance.dance.value.is_retiming_of(written, timing)
+
+    // A try never resumes from after a slip.
     invariant checkpoint.is_steady(within)
 
     var stage = copy checkpoint

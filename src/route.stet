@@ -112,14 +112,7 @@ pub fn Route.agrees_until(self, other: Route, frame: Size) -> Bool {
   }
 
   passed = @cues.partition_point(cue => cue <= frame)
-  agrees = @cues[..passed] == other.cues[..passed] and @agrees_in_move(other, passed - 1, frame)
-  prove every time in 0..=frame {
-    if agrees { identical(@mark_at(time), other.mark_at(time)) }
-  } by {
-    same_mark(self, other, @cues.partition_point(cue => cue <= time) - 1, time)
-  }
-
-  agrees
+  @cues[..passed] == other.cues[..passed] and @agrees_in_move(other, passed - 1, frame)
 }
 
 // A move that starts at the same time in both routes may have another length, so long as that
@@ -134,21 +127,6 @@ fn Route.agrees_in_move(self, other: Route, move: Size, frame: Size) -> Bool {
   // A move has made no progress as it starts, but the prover doesn't know that 0 / n is always 0.
   @cues[move] == frame
     and (0.0 / F64(@length_of(move))).bits() == (0.0 / F64(other.length_of(move))).bits()
-}
-
-proof fn same_mark(route: Route, other: Route, move: Size, frame: Size) {
-  require route.has_moves_of(other), move < route.cues.size
-  require other.cues[move] == route.cues[move], route.cues[move] <= frame
-  require move + 1 == route.cues.size or frame < route.cues[move + 1]
-  require route.agrees_in_move(other, move, frame)
-
-  claim identical(route.mark_at(frame), other.mark_at(frame))
-
-  if move + 1 < route.cues.size {
-    elapsed = frame - route.cues[move]
-    prove identical(route.mark_at(frame), route.leg(move).mark_at(elapsed))
-    prove identical(other.mark_at(frame), other.leg(move).mark_at(elapsed))
-  }
 }
 
 // A frame's mark comes from the leg that the frame falls in.

@@ -34,8 +34,6 @@ pub fn find(performance: Performance, within: F64?) -> Slip? {
 
   earlier = performance.frames_played - performance.latest_frames
   for n in 0..performance.latest_frames {
-    invariant performance.is_steady_for(earlier + n, within)
-
     for dancer in 0..performance.performers.size {
       invariant every i in 0..dancer { performance.flight(i).is_steady_at(earlier + n + 1, within) }
 

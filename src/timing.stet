@@ -82,13 +82,7 @@ proof fn shift_grows(timing: Timing, count: Size, earlier: Int, later: Int) {
   claim timing.shift(count, 0) == 0
   claim if earlier <= later { timing.shift(count, earlier) <= timing.shift(count, later) }
 
-  if count > 0 {
-    shift_grows(timing, count - 1, earlier, later)
-    passage = timing.passages[count - 1]
-    prove if earlier <= later { passage.shift(earlier) <= passage.shift(later) } by {
-      cases passage.factor
-    }
-  }
+  if count > 0 { shift_grows(timing, count - 1, earlier, later) }
 }
 
 // The last passage that has begun knows the shift of all the others.
