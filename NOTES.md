@@ -20,6 +20,9 @@ None.
     nobody slips.
 11. Rehearsing changes only times, and shortens none. Starts and ends of lines keep their order across
     all dancers, and those that coincided still do.
+12. With `--only`, the report, the trace and the exit code are exactly those of the same dance with
+    the other dancers deleted.
+13. Naming every dancer is the same as leaving `--only` off.
 
 ## Other rules
 - The report keeps two words apart: a crumb that reached the floor *fell*, and one that left its trap
@@ -46,3 +49,8 @@ None.
   with 1 even if FILE couldn't have been written.
 - If `--write` takes standard output, all of the answer goes to standard error, even `Can't mend`.
 - A dance that slowing would give too many frames to count (over two million years) is bad input.
+- A recording that's made with `--only` holds the choreography without the others' `dancer` lines and
+  moves. Every other line stays, including a comment on a line of its own.
+- `--only` takes the next argument even if it starts with a dash, since a name can. If the option is
+  given twice, the last one counts, as with the other options.
+- If `--only` has both an empty name and one that no dancer has, the message gives the latter.
