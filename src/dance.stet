@@ -77,6 +77,39 @@ pub fn Dance.marks(self, frame: Size) -> List<Point> {
   @dancers.map(dancer => dancer.route.mark(frame))
 }
 
+// What can be wrong with a list of dancers' names.
+pub type BadName = unknown(Text) | empty
+
+// Returns the dance with every other dancer deleted. They're deleted from its choreography, since
+// that's what a recording holds and a replay reads.
+pub fn Dance.only(self, names: [Str]) -> Dance {
+  (cast, wanted) = (Set.of(@dancers.map(dancer => dancer.name[..])), Set.of(names))
+  if names.first_where(name => name != "" and not cast.has(name)) is some(name) {
+    fail BadName.unknown(name)
+  }
+
+  if wanted.has("") { fail BadName.empty }
+
+  var deleted = Set<Int>()
+  for dancer in @dancers {
+    if not wanted.has(dancer.name) { deleted.extend(dancer.lines) }
+  }
+
+  parse(without_lines(@source, deleted))
+}
+
+fn without_lines(source: Str, deleted: Set<Int>) -> Text {
+  var kept = "", rest = source, line = 1
+  while not rest.is_empty() {
+    size = if rest.find('\n') is some(end) { end + 1 } else { rest.size }
+    if not deleted.has(line) { kept.add(rest[..size]) }
+    rest = rest[size..]
+    line += 1
+  }
+
+  kept
+}
+
 // Returns the dance's passages, with none of them slowed.
 pub fn Dance.timing(self) -> Timing {
   Timing(@dancers.flat_map(dancer => dancer.route.moving_spans()))

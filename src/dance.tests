@@ -109,3 +109,74 @@ test "a dance can't be slowed beyond counting" {
   timing.slow(0, :eightfold)
   expect written.retimed(timing) fails Mistake { line: none, problem: :too_long }
 }
+
+test "leaving dancers out deletes their lines, and no other byte" {
+  written = parse(
+    "\u{feff}dancer Zoë at 0 0 0 # é\r\n\thold 2s\r\n\r\n# dancer Bo\n"
+      + "dancer hold at 50 0 0\n  # wait\n  hold 3ms # dancer Zoë\n"
+      + "dancer Bo at 0 50 0\nhold 1ms"
+  )
+
+  expect written.only(["Zoë"]).source
+    == "\u{feff}dancer Zoë at 0 0 0 # é\r\n\thold 2s\r\n\r\n# dancer Bo\n  # wait\n"
+  expect written.only(["Bo", "hold"]).source
+    == "\r\n# dancer Bo\ndancer hold at 50 0 0\n  # wait\n  hold 3ms # dancer Zoë\n"
+      + "dancer Bo at 0 50 0\nhold 1ms"
+  expect written.only(["Bo", "Zoë", "hold", "Bo"]) == written
+}
+
+test "a name has to be a dancer's, whole and exactly" {
+  written = parse(every_move)
+  name = each("bo", "B", "Bob", " Bo", "Zoe", "Zoe\u{308}")
+  expect written.only(["Bo", name, "Cy"]) fails BadName.unknown(name)
+  expect written.only(["", name]) fails BadName.unknown(name)
+  expect written.only(["Bo", ""]) fails BadName.empty
+}
+
+type Role = od | odile | odette | hold
+
+table Ending | text: Str {
+  plain      | "\n"
+  windows    | "\r\n"
+  comment    | " # dancer od at 0 0 0\n"
+  gap        | "\n\n  # é\rhold 9s\n"
+}
+
+data Part { role: Role, moves: List<u8>, ending: Ending }
+
+fn choreography_of(parts: [Part]) -> Text {
+  var text = "\u{feff}"
+  for part in parts {
+    text.add("dancer {part.role.name} at {Int(part.role)} 0 0{part.ending.text}")
+    for move in part.moves {
+      text.add("  glide to 0 {move % 80} 0 in {Int(move) + 1}ms{part.ending.text}")
+    }
+  }
+
+  text.trim_suffix("\n").trim_suffix("\r")
+}
+
+test "the named dancers dance as if no others had been written" (
+  drawn: List<Part>,
+  picks: List<u8>,
+) {
+  var parts = List<Part>()
+  for part in drawn {
+    if not parts.any(other => other.role == part.role) { parts.push(part) }
+  }
+
+  if parts.all(part => part.moves.is_empty()) { return }
+  written = parse(choreography_of(parts))
+  names = picks.map(pick => parts[Int(pick) % parts.size].role.name)
+  named = parts.filter(part => names.has(part.role.name))
+  if named.all(part => part.moves.is_empty()) {
+    expect written.only(names) fails Mistake { line: none, problem: :nothing_to_do }
+    return
+  }
+
+  (actual, expected) = (written.only(names), parse(choreography_of(named)))
+  expect actual.frames == expected.frames
+  expect actual.dancers.map(dancer => (dancer.name, dancer.route))
+    == expected.dancers.map(dancer => (dancer.name, dancer.route))
+  if named.size == parts.size { expect actual == written }
+}
