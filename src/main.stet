@@ -4,7 +4,7 @@ import file_details { resolve_link }
 import io
 import parallel
 import system
-import ./dance { Dance, Mistake }
+import ./dance { BadName, Dance, Mistake }
 import ./device { Phases }
 import ./performance { Performance }
 import ./recording { Damage, Reader, Writer }
@@ -19,8 +19,9 @@ type Command =
   | rehearse(dance: cli.File, RehearseOptions)  // slow the passages of a dance until nobody slips
 
 data PerformOptions {
-  save: cli.File?,   // save the phases, to replay them later
-  trace: cli.File?,  // write where each crumb is after each frame, as CSV
+  save: cli.File?,     // save the phases, to replay them later
+  trace: cli.File?,    // write where each crumb is after each frame, as CSV
+  only: cli.AnyText?,  // perform just these dancers, with commas between their names
 }
 
 data ReplayOptions {
@@ -35,7 +36,11 @@ data RehearseOptions {
 type Leeway = F64 where 0.0 < it <= 4.2, "must be above 0 and at most 4.2"
 
 Command is cli.Cli
-PerformOptions is cli.Cli { save as "--save FILE", trace as "--trace FILE" }
+
+PerformOptions is cli.Cli {
+  save as "--save FILE", trace as "--trace FILE", only as "--only NAMES"
+}
+
 ReplayOptions is cli.Cli { trace as "--trace FILE" }
 RehearseOptions is cli.Cli { write as "--write FILE", within as "--within MM" }
 
@@ -54,7 +59,10 @@ fn perform(file: cli.File, options: PerformOptions) -> Performance {
   refuse_overlap(file, options.trace, io.is_same_file)
   if options.save is some(saved) { refuse_overlap(saved, options.trace, is_same_output) }
 
-  var performance = Performance(read_dance(file))
+  var choreography = read_dance(file)
+  if options.only is some(names) { choreography = keep_only(names.text(), choreography, file) }
+
+  var performance = Performance(choreography)
   with_trace(options.trace, add_trace => {
     with_output(options.save, save => {
       _ = play_live(edit performance, options.trace is not none, save, add_trace)
@@ -70,6 +78,16 @@ fn read_dance(file: cli.File) -> Dance {
 
   source = io.read(file.path()) catch e { fail Failure.bad_input(e.unquoted()) }
   dance.parse(source) catch mistake { fail bad_dance(file, mistake) }
+}
+
+fn keep_only(names: Str, written: Dance, file: cli.File) -> Dance {
+  written.only(names.split(',').list()) catch e {
+    fail match e {
+      Mistake(mistake) => bad_dance(file, mistake)
+      BadName(:unknown(name)) => Failure.bad_input("{file.text()}: no dancer is named \"{name}\"")
+      BadName(:empty) => Failure.bad_input("--only has an empty name")
+    }
+  }
 }
 
 fn bad_dance(file: cli.File, mistake: Mistake) -> Failure {
