@@ -83,6 +83,20 @@ pub type BadName = unknown(Text) | empty
 // Returns the dance with every other dancer deleted. They're deleted from its choreography, since
 // that's what a recording holds and a replay reads.
 pub fn Dance.only(self, names: [Str]) -> Dance {
+  claim if succeeds { result.is_as_written() }
+
+  // No name is passed over.
+  spec are_known = every name in names {
+    name != "" and any dancer in @dancers { dancer.name == name }
+  }
+
+  claim if succeeds { are_known }
+
+  // Naming every dancer changes nothing.
+  claim if @is_as_written() and are_known and every dancer in @dancers { names.has(dancer.name) } {
+    succeeds and identical(result, self)
+  }
+
   (cast, wanted) = (Set.of(@dancers.map(dancer => dancer.name[..])), Set.of(names))
   if names.first_where(name => name != "" and not cast.has(name)) is some(name) {
     fail BadName.unknown(name)
@@ -99,6 +113,8 @@ pub fn Dance.only(self, names: [Str]) -> Dance {
 }
 
 fn without_lines(source: Str, deleted: Set<Int>) -> Text {
+  claim if deleted.is_empty() { result == source }
+
   var kept = "", rest = source, line = 1
   while not rest.is_empty() {
     size = if rest.find('\n') is some(end) { end + 1 } else { rest.size }
