@@ -44,3 +44,12 @@ awk "BEGIN { exit !($rehearsing <= 5 * $performing) }" ||
 [ "$(grep -c '^Slowed' answer)" -eq 20 ]
 ./crumbs perform safe.dance > report
 tail -n +21 answer | cmp - report
+
+# Two dancers are picked from a show of 800,000 lines, and dance as they do with the rest deleted.
+awk -v cast=8 -v steps=5000 -f "$project/test/leaps.awk" > long.dance
+awk '$1 == "dancer" { is_kept = $2 == "d2" || $2 == "d7" } is_kept' long.dance > pair.dance
+./crumbs perform pair.dance --save pair.phases > report || [ $? -eq 1 ]
+timeout 60 ./crumbs perform long.dance --only d7,d2 --save phases > answer || [ $? -eq 1 ]
+grep -qF 'of 2 crumbs held through 120,000 frames' answer
+cmp answer report
+cmp phases pair.phases
