@@ -65,6 +65,24 @@ A larger cast is allowed too, but can lose a crumb even beyond 40 mm.
 | six | 4 |
 | eight | 44 |
 
+## Performing only some dancers
+
+To see whether a crumb was lost to its own moves or to a neighbor, `perform --only NAMES` flies the
+named dancers as if the others hadn't been written. The dance's file isn't changed.
+
+    $ tmp/crumbs perform dances/lurch.dance --only Hasty,Grace
+    Grace  held  within 0.6 mm of its mark
+    Hasty  fell  left its trap at 1.004 s and hit the floor at 1.167 s
+    1 of 2 crumbs held through 2,000 frames (2.000 s) and 1 s after.
+
+- Names are separated by commas, and have to match whole and exactly, capitals included. Their order
+  doesn't matter, and one that's given twice counts once.
+- The dance lasts until the last of those dancers finishes, and the usual second follows.
+- `--trace` and `--save` have just those dancers, so a replay gives the same report.
+- It's bad input if a name is empty or no dancer has it, or if the named dancers have no move among
+  them. So is a mistake anywhere in the dance, even in the lines of a dancer who's left out, and that's
+  reported first.
+
 ## Rehearsing
 
 `crumbs rehearse DANCE [--write FILE] [--within MM]` slows a dance until nobody slips.
@@ -170,6 +188,10 @@ Proved:
   exactly the recording of the dance that it played, with the right checksum. A replay of a live run's
   recording leaves each crumb in the same place, with the same fate. That a good recording is
   accepted is only tested, and damage that leaves a valid recording can't be noticed.
+- **Only some dancers.** A list of names is only accepted if each is a dancer's, and one that names
+  every dancer leaves the dance just as it was. The dance that's flown is what its saved choreography
+  reads as, so the proof about replaying covers it too. Getting the names from the command line, and
+  deleting just the right dancers, are only tested.
 - **Reuse.** The solver works out propagation terms at most twice a frame, since there are two boards,
   and not in each iteration. That they're the right terms is only tested.
 - **Retiming.** A rehearsed dance has the same dancers and moves, and each start and end is where the
@@ -201,6 +223,7 @@ Tested:
   replaced, which is in src/original.tests. The sample dances' phases have fixed checksums, and so do
   their traces up to each dance's end.
 - A replay gives the same report and trace, byte for byte.
+- `--only` gives the same report, trace and exit code as deleting the other dancers.
 - Recordings that are cut short or have a bit flipped are refused.
 - The input, the outputs and the report don't overwrite each other, through links or `/dev/stdout`.
 - Six crumbs for 6,000 frames take under 3 s of processor time, live or in a replay (test/speed.sh).
