@@ -162,63 +162,66 @@ its passage starts costs more, since each try flies that stretch again.
 The proofs compare the fast code with two plain descriptions: src/direct.stet for the field, and
 src/flight.stet for one crumb's flight. They're about runs that finish, and they trust Stet's library.
 
+Three jobs that they all rely on are only tested:
+- reading the options and the choreography, including how long the dance lasts
+- choosing the phases, so **nothing proves that a dance stays up**
+- printing the answer, writing the files and giving the exit code
+
 Proved:
-- **Phases.** A frame is only played or saved as 512 phases that are each one of the 32 steps. Their
-  type allows nothing else. That they're good phases for the dance is only tested.
-- **The field.** Each sample is, to the last bit, a direct sum in F32 of every transducer's wave at
-  its rounded phase, whether it's taken alone or with another. That sum shares the code's constants
-  and series, so how close it is to the exact physics is only tested.
+- **Phases.** Every frame that's played or saved has 512 phases, and each is one of the 32 steps.
+- **The field.** The pressure and the force are, to the last bit, a direct sum in F32 of every
+  transducer's wave at its rounded phase. That sum shares the code's constants and series, so the
+  tolerances above are only tested.
 - **Flights.** Each crumb starts on its own first mark, and flies every frame that's played, once and
-  in order. Each step takes the force of that frame's phases at the crumb's own position. Batches,
-  cores and the crumb that it's paired with make no difference. The formulas for a step and for a
-  mark along a move are only tested.
-- **Fates.** A crumb has held just if it was in its trap after every frame, and has fallen just if it
-  reached the floor. The times are those of the first frame that left it out of its trap, and the
-  first that left it on the floor.
+  in order. It feels that frame's phases, at its own position. Given the same phases, it flies the
+  same way however the work is shared among the cores. The formulas for its motion, and for a mark
+  along a move, are only tested.
+- **Fates.** A crumb has held if it was in its trap after every frame, and has fallen if it reached
+  the floor, and never otherwise. Its times are those of the first frame that left it out of its trap,
+  and the first that left it on the floor.
 - **The ending.** Live or in a replay, a report is only made once the crumbs have flown the whole
   dance, and then exactly 1,000 frames of its last phases. That the marks stay put meanwhile is only
   tested.
 - **The report.** Each dancer's row has its own name, and the verdict and times of its own flight.
-  The positions, misses and states that are handed to the trace come from that same flight. That
-  every row is then printed is only tested, as are the report's distances and last line, the trace's
-  text and the exit code.
-- **Saving.** A live run plays the whole dance, and its writer passes on exactly the recording of the
-  dance's frames as they were played. Getting those bytes into the file is only tested.
-- **Replaying.** If its file doesn't change meanwhile, a replay only succeeds when that file is
-  exactly the recording of the dance that it played, with the right checksum. A replay of a live run's
-  recording leaves each crumb in the same place, with the same fate. That a good recording is
-  accepted is only tested, and damage that leaves a valid recording can't be noticed.
-- **Only some dancers.** A list of names is only accepted if each is a dancer's, and one that names
-  every dancer leaves the dance just as it was. The dance that's flown is what its saved choreography
-  reads as, so the proof about replaying covers it too. Getting the names from the command line, and
-  deleting just the right dancers, are only tested.
+  The trace is given positions, misses and states from that same flight. The report's distances and
+  last line, and the trace's text, are only tested.
+- **Saving.** The recording that's made has the choreography and the dance's frames, exactly as they
+  were played.
+- **Replaying.** A replay plays exactly what its file holds, and only succeeds if the file is one whole
+  recording with the right checksum. That assumes the file doesn't change meanwhile. Each crumb ends
+  in the same place as in the live run, with the same fate. That a good recording is accepted is only
+  tested, and damage that leaves a valid recording can't be noticed.
+- **Only some dancers.** A list of names is only accepted if each is a dancer's, and naming every
+  dancer leaves the dance just as it was. The proof about replaying covers these performances too.
+  That just the right dancers are deleted is only tested.
 - **Reuse.** The solver works out propagation terms at most twice a frame, since there are two boards,
   and not in each iteration. That they're the right terms is only tested.
-- **Retiming.** A rehearsed dance has the same dancers and moves, and each start and end is where the
-  rule for slowing puts it. No two of them come closer or change places, and those that coincided
-  still do. Finding the passages, and keeping the other bytes of the text, are only tested.
+- **Retiming.** A rehearsed dance has the same dancers and moves, and its times follow the rule for
+  slowing. No two starts or ends of lines come closer or change places, and those that coincided still
+  do. That the right passages are slowed, and that the text's other bytes stay, is only tested.
 - **Slips.** The slip that's found is the earliest, and the first dancer's on a tie. A dance is only
-  mended, and FILE only written, once it's been flown to the end of the extra second with no slip.
-  That a resumed try has the very phases that `perform` would solve is only tested. So are the blame,
-  the choice of F, giving up, and the `Slowed` and `Can't mend` lines.
+  called mended, and FILE only written, once the rehearsal has flown it and the extra second with no
+  slip. That `perform` then flies it the same way, and so has no slip either, is only tested. So are
+  the blame, the choice of F, giving up, and the `Slowed` and `Can't mend` lines.
 
-Checked at run time:
-- A proof can't see through the library's scheduler, which shares the crumbs among the cores. So after
-  each batch, the program checks that every crumb came back, from the right start and through the
-  right frames, and stops if not. The proof about flights rests on that check.
-- Nor can it see that the library's save runs the code that it's given. So each command checks that
-  the performance took place, and stops if not. The proof about the ending rests on that check.
-- Before a rehearsal resumes, it checks that slowing changed no mark that had been flown, and stops if
-  it did. The proof about slips rests on that check.
-- A rehearsal reads its new text back, and stops if that isn't the dance that it flew.
+Checked on every run, which stops if a check fails:
+- After each batch of frames, every crumb has come back from the cores, having flown the right frames
+  from the right start. The proof about flights rests on this.
+- The performance really took place while its outputs were being saved. The proof about the ending
+  rests on this.
+- Before a rehearsal resumes, slowing has changed no mark that was already flown. The proof about
+  slips rests on this.
+- A rehearsal's new text reads back as the dance that it flew. That's how the proofs about retiming
+  and slips carry over to FILE.
 
 Tested:
 - The tolerances above, against a separate plain version in F64, on generated points and phases.
 - At sample points around a trap, the simplified force differs from Gor'kov's full one by under 3% of
   the trap's strongest force, or under 6% next to a board.
 - Choreography is read as it's described above, and mistakes in it are refused.
-- Rounding picks the nearest step, the solver makes traps, gentle dances stay up and lurches don't.
-  Those dances keep their marks apart. The limits of 40 mm and five dancers were measured by hand.
+- Rounding picks the nearest step, the solver makes traps, and a few gentle dances stay up while
+  lurches don't. The limits of 40 mm and five dancers were measured by hand, on random dances.
+  REVIEWS.md has dances within those limits that lose crumbs.
 - The solver, the field and the flight agree to the last bit with the simpler code that they
   replaced, which is in src/original.tests. The sample dances' phases have fixed checksums, and so do
   their traces up to each dance's end.
