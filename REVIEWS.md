@@ -1,5 +1,90 @@
 # Reviews
 
+## 2027-01-07, second review, of 6f282fa
+
+The first review is below, and its bug and its three questions are still open.
+
+### Bug: two dancers on opposite sides of the stage, 160 mm apart, both fall while standing still
+
+This breaks the same promise as the first review's bug. But those dances were at most 90 mm apart and
+mostly one above another. These are level and far apart, so a limit above 40 mm wouldn't rule them out.
+
+    dancer A at 80 0 60
+    dancer B at -80 0 60
+      hold 3s
+
+**The right answer** from `crumbs perform` is that both held, with exit code 0, by README.md and
+rule 6 in NOTES.md. Each holds alone, within 0.1 mm.
+
+**The program** exits with 1:
+
+    A  fell  left its trap at 0.566 s and hit the floor at 0.733 s
+    B  fell  left its trap at 1.011 s and hit the floor at 1.184 s
+
+`rehearse` says `Can't mend the opening: A slipped after line 1, 160.0 mm from B.` The report is true
+to the phases: a separate model, flying the saved ones, has both crumbs land in the same frames. These
+should all hold too:
+
+| Dancers, in order | Moves | Closest marks | What happened |
+|-|-|-|-|
+| `75 0 0`, `-75 0 0` | 30 s glides straight up to z = 90 | 150 mm | Both fell, at about 16 s |
+| `75 75 -30`, `-75 75 -30`, `-75 -75 -30`, `75 -75 -30` | `hold 3s` | 150 mm | All four fell by 0.261 s |
+| `80 0 0`, `0 80 0`, `-80 0 0`, `0 -80 0` | Each `circle 360 around 0 0 in 10s` | 113 mm | One fell, and three strayed |
+| `50 0 -50`, `0 50 -50`, `-50 0 -50`, `0 -50 -50` | The same | 71 mm | The third strayed at 5.727 s |
+
+Among level dances of two to five that keep over 40 mm apart, a crumb was lost in 6 of 990 still rings,
+6 of 252 still squares and 3 of 231 turning rings. Of 3,060 still pairs at `X 0 Z` and `-X 0 Z`, 12 lost
+one, all in a band from `74 0 48` to `80 0 62`.
+
+### Bug: rehearsing takes minutes if a show has both many lines and many passages to slow
+
+This prints a show for five dancers, with a line for every `step` ms of a slow turn, as an export from
+an animation might have. One of them leaps too quickly every 1.23 s. Run it as
+`awk -v leaps=500 -v step=1 -f FILE`.
+
+    function at() { return sprintf("%.3f %.3f 0", r * cos(a), r * sin(a)) }
+    BEGIN {
+      for (i = 0; i < 5; i++) {
+        a = 1.256637 * i; r = 50; print "dancer d" i, "at", at()
+        for (n = 0; n < leaps; n++) {
+          for (t = 0; t < 900; t += step) { a += step / 10000; print "dash to", at(), "in", step "ms" }
+          if (n % 5 != i) print "hold 330ms"
+          else { r = 120 - r; print "glide to", at(), "in 30ms\nhold 300ms" }
+        }
+      }
+    }
+
+**The right answer** comes in seconds, as it does when the same show is written with fewer lines.
+README.md allows a line for nearly every frame, and choreography has no size limit. The only thing that
+it says costs more is a slip that comes long after its passage starts, and these don't.
+
+**The program** mends every leap, but doubling the show makes it take about four times as long. These
+are single runs on four cores:
+
+| `leaps` | `step` | Length | Lines | `perform` | `rehearse` |
+|-|-|-|-|-|-|
+| 500 | 900 | 10 min | 5,505 | 4.4 s | 12 s |
+| 125 | 1 | 2.6 min | 563,255 | 1.4 s | 14 s |
+| 500 | 1 | 10 min | 2,253,005 | 7.8 s | **194 s** |
+| 1,000 | 10 | 20 min | 456,005 | 8.6 s | 78 s |
+
+Two-minute shows with only twenty passages to slow stayed within five times, for casts of 1, 2, 5 and 8.
+
+### Tried, with no other bug found
+- 466 random dances of 1 to 17 dancers, with every kind of move. Every trace row's miss and state agreed
+  with marks that were worked out separately, and each dancer's row in the report agreed with the trace.
+- On the same dances, a separate F64 model flew the first crumb from the saved phases, by direct sums.
+  It kept within 0.002 mm of the trace for as long as the crumb was in its trap.
+- The tolerances at 150,000 points near a focus, a quarter of them on the upper mesh. The worst errors
+  were 0.07 Pa and 2.3 N/m³.
+- About 1,500 gentle solos, many at the stage's edges and corners, four solos of an hour, and 100
+  scattered casts that stood still for five minutes. All held.
+- Recordings made by the program as it was before tuning (1a4800e). They replay with the same trace, as
+  far as the old one goes.
+- Outputs that are appended to, a closed standard output, loops of links, `..` through a link, a name of
+  255 bytes, and a dance on standard input that's also an output.
+- Rehearsing with stray CRs, form feeds, two BOMs, times in other units and odd values of `--within`.
+
 ## 2027-01-07, of d7c21d9
 
 ### Bug: a few dancers who are over 40 mm apart can lose crumbs, even standing still
