@@ -61,6 +61,87 @@ test "a dash that ends the dance drops its crumb" with scenarios {
   })
 }
 
+// Checks that a command exits with 0, and prints just these lines.
+fn expect_held(command: Str, choreography: Str, lines: [Str]) {
+  with_tool(() => {
+    write_file("still", choreography)
+    expect run_command("{command} still") == CommandResult { stdout: lines.join("\n") + "\n" }
+  })
+}
+
+test "a still pair holds, far apart" with scenarios {
+  expect_held("perform", "dancer A at 80 0 60\ndancer B at -80 0 60\nhold 3s", [
+    "A  held  within 0.8 mm of its mark",
+    "B  held  within 0.7 mm of its mark",
+    "2 of 2 crumbs held through 3,000 frames (3.000 s) and 1 s after.",
+  ])
+}
+
+test "so does a still column" with scenarios {
+  column = "dancer A at 0 0 -85\ndancer B at 0 0 -35\ndancer C at 0 0 15\nhold 2s"
+  expect_held("perform", column, [
+    "A  held  within 0.1 mm of its mark",
+    "B  held  within 0.0 mm of its mark",
+    "C  held  within 0.0 mm of its mark",
+    "3 of 3 crumbs held through 2,000 frames (2.000 s) and 1 s after.",
+  ])
+}
+
+test "so does a square that's still for a long time" with scenarios {
+  set_time_limit(120s)
+  square = """
+    dancer A at 75 75 -30
+      hold 20s
+    dancer B at -75 75 -30
+    dancer C at -75 -75 -30
+    dancer D at 75 -75 -30
+    """
+
+  expect_held("perform", square, [
+    "A  held  within 0.6 mm of its mark",
+    "B  held  within 0.7 mm of its mark",
+    "C  held  within 1.7 mm of its mark",
+    "D  held  within 0.4 mm of its mark",
+    "4 of 4 crumbs held through 20,000 frames (20.000 s) and 1 s after.",
+  ])
+}
+
+test "so does a pose that follows a move" with scenarios {
+  pose = """
+    dancer A at 60 0 60
+      glide to 80 0 60 in 500ms
+      hold 3s
+    dancer B at -60 0 60
+      glide to -80 0 60 in 500ms
+    """
+
+  expect_held("perform", pose, [
+    "A  held  within 0.6 mm of its mark",
+    "B  held  within 0.4 mm of its mark",
+    "2 of 2 crumbs held through 3,500 frames (3.500 s) and 1 s after.",
+  ])
+}
+
+test "so does a still cast in a rehearsal" with scenarios {
+  five = """
+    dancer A at 0 0 -52
+      hold 1s
+    dancer B at 0 0 16
+    dancer C at 0 0 58
+    dancer D at 0 0 99
+    dancer E at 0 0 -93
+    """
+
+  expect_held("rehearse", five, [
+    "A  held  within 0.1 mm of its mark",
+    "B  held  within 0.7 mm of its mark",
+    "C  held  within 2.1 mm of its mark",
+    "D  held  within 1.1 mm of its mark",
+    "E  held  within 0.2 mm of its mark",
+    "5 of 5 crumbs held through 1,000 frames (1.000 s) and 1 s after.",
+  ])
+}
+
 test "a dance that can't be read exits with 2" with scenarios {
   with_tool(() => {
     expect run_command("perform x")
