@@ -109,3 +109,109 @@ test "batches of any size have the phases for each frame's marks" {
     solved += count
   }
 }
+
+// A stretch of a dance, with a line for each dancer. It's a pause if they all go nowhere.
+data Beat { lines: List<Text>, frames: Size, is_pause: Bool }
+
+// Coordinates are in tenths of a millimeter, so that arithmetic on them has to round.
+fn tenths(edit rng: random.Rng) -> F64 { F64(rng.below(401) - 200) / 10.0 }
+
+fn written(place: Point) -> Text { "{place.x} {place.y} {place.z}" }
+
+// There's no way to write the exact place where a turn has ended.
+fn going_nowhere(place: Point?, edit rng: random.Rng) -> Text {
+  some(at) = place else return "hold"
+  match rng.below(5) {
+    0 => "hold"
+    1 => "glide to {written(at)} in"
+    2 => "dash to {written(at)} in"
+    3 => "circle 0 around {tenths(edit rng)} {tenths(edit rng)} in"
+    else => "circle 90 around {at.x} {at.y} in"
+  }
+}
+
+fn going_somewhere(edit place: Point?, edit rng: random.Rng) -> Text {
+  if rng.below(4) == 0 {
+    place = none
+    return "circle {if rng.below(2) == 0 { "5 around 0 0.05" } else { "0 around 0 0 rising 1" }} in"
+  }
+
+  // The shortest nudge is too short for most of its frames to show in an F64.
+  to = if place is some(at) and rng.below(2) == 0 {
+    at + vec3(F64(10).powi(-rng.below(15)), 0.0, 0.0)
+  } else {
+    vec3(tenths(edit rng), tenths(edit rng), 20.0 * rng.float())
+  }
+
+  place = to
+  "{if rng.below(2) == 0 { "glide" } else { "dash" }} to {written(to)} in"
+}
+
+fn random_beats(starts: [Point], edit rng: random.Rng) -> List<Beat> {
+  var places: List<Point?> = starts.map(start => some(start))
+  var beats = List<Beat>()
+  for _ in 0..1 + rng.below(8) {
+    mover = rng.below(2 * starts.size)
+    var lines = List<Text>()
+    for i, edit place in places {
+      lines.push(
+        if i == mover {
+          going_somewhere(edit place, edit rng)
+        } else {
+          going_nowhere(place, edit rng)
+        }
+      )
+    }
+
+    is_pause = mover >= starts.size
+    beats.push(Beat { lines, frames: 1 + rng.below(if is_pause { 80 } else { 5 }), is_pause })
+  }
+
+  beats
+}
+
+fn dance_of(starts: [Point], beats: [Beat]) -> Dance {
+  var text = ""
+  for i, start in starts {
+    text.add("dancer d{i} at {written(start)}\n")
+    for beat in beats { text.add("{beat.lines[i]} {beat.frames}ms\n") }
+  }
+
+  dance.parse(text)
+}
+
+test "a pause repeats the frame before it, and the rest is as if it were cut out" (
+  cast: FewTraps,
+  seed: u64,
+) {
+  var rng = random.new(seed)
+  starts = List.filled_by(cast, _ => vec3(tenths(edit rng), tenths(edit rng), tenths(edit rng)))
+  beats = random_beats(starts, edit rng)
+
+  // The dance's first frame is never part of a pause.
+  var kept = beats.filter(beat => not beat.is_pause)
+  if beats[0].is_pause { kept.insert(0, Beat { ..beats[0], frames: 1 }) }
+  uncut = dance_of(starts, beats)
+  cut = dance_of(starts, kept)
+
+  var model = Solver(cast), expected = List<Phases>(), solved = 0
+  for beat in beats {
+    for _ in 0..beat.frames {
+      if beat.is_pause and expected.last() is some(last) {
+        expected.push(last)
+      } else {
+        solved += 1
+        expected.push(model.solve(cut.marks(solved)))
+      }
+    }
+  }
+
+  var solver = Solver(cast), actual = List<Phases>(), frames = List<Phases>()
+  while actual.size < uncut.frames {
+    count = min(rng.below(50), uncut.frames - actual.size)
+    solver.solve_batch(uncut, actual.size, count, edit frames)
+    actual.extend(frames)
+  }
+
+  expect actual == expected
+}
