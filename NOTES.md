@@ -23,6 +23,7 @@ None.
 12. With `--only`, the report, the trace and the exit code are exactly those of the same dance with
     the other dancers deleted.
 13. Naming every dancer is the same as leaving `--only` off.
+14. While no mark moves, the phases don't change. A pause changes none of the phases that follow it.
 
 ## Other rules
 - The report keeps two words apart: a crumb that reached the floor *fell*, and one that left its trap
@@ -45,6 +46,11 @@ None.
 - A recording holds phases and not positions, so it only replays as it was performed while the
   flight's arithmetic stays the same to the last bit. Even summing in another order would change it.
 - A glide, dash or circle is part of a passage even if it goes nowhere.
+- Pauses go by the moves as they're written, and not by rounded marks. A glide or a dash to the place
+  that was last written is still, and so is a level circle of 0 degrees or around the dancer itself.
+  Any other move is moving in all of its frames. Where a circle ends is only known to a rounding error,
+  so a glide or a dash to that place may count as moving.
+- A replay sends what was saved, so a recording from an earlier version may change phases in a pause.
 - `rehearse` only tries to write FILE once the dance is mended. So one that can't be mended exits
   with 1 even if FILE couldn't have been written.
 - If `--write` takes standard output, all of the answer goes to standard error, even `Can't mend`.

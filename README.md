@@ -6,8 +6,8 @@ Build it with `stet build -o tmp/crumbs`.
 
     $ tmp/crumbs perform dances/lurch.dance --save tmp/lurch.phases
     Grace  held     within 0.4 mm of its mark
-    Hasty  fell     left its trap at 1.004 s and hit the floor at 1.163 s
-    Dozy   strayed  left its trap at 1.501 s and ended in the air, 4.8 mm from its mark
+    Hasty  fell     left its trap at 1.004 s and hit the floor at 1.162 s
+    Dozy   strayed  left its trap at 1.501 s and ended in the air, 4.7 mm from its mark
     1 of 3 crumbs held through 2,000 frames (2.000 s) and 1 s after.
 
     $ tmp/crumbs replay tmp/lurch.phases --trace tmp/lurch.csv
@@ -46,6 +46,10 @@ Lengths are millimeters from the center of the stage, with z up. x and y have to
 z within 100. A frame is a millisecond, and times are whole frames, as in `250ms` or `1.5s`. A dancer
 who finishes early waits for the rest.
 
+A *pause* is a run of frames in which no mark moves. The array keeps sending the phases of the frame
+before it, and those that follow are what they'd be if the pause were cut out. The dance's first frame
+is never part of a pause, and nor is one in which any mark moves, however little.
+
 A gentle dance is only promised to stay up with **five dancers or fewer**, and while its marks stay
 **more than 40 mm apart**. Closer marks are allowed, but can spoil each other's traps, and now and
 then shake out a bystander.
@@ -71,8 +75,8 @@ To see whether a crumb was lost to its own moves or to a neighbor, `perform --on
 named dancers as if the others hadn't been written. The dance's file isn't changed.
 
     $ tmp/crumbs perform dances/lurch.dance --only Hasty,Grace
-    Grace  held  within 0.6 mm of its mark
-    Hasty  fell  left its trap at 1.004 s and hit the floor at 1.167 s
+    Grace  held  within 0.3 mm of its mark
+    Hasty  fell  left its trap at 1.004 s and hit the floor at 1.166 s
     1 of 2 crumbs held through 2,000 frames (2.000 s) and 1 s after.
 
 - Names are separated by commas, and have to match whole and exactly, capitals included. Their order
@@ -90,7 +94,7 @@ named dancers as if the others hadn't been written. The dance's file isn't chang
     $ tmp/crumbs rehearse duet.dance --write safe.dance
     Slowed 0.100 s to 0.145 s by 3: Al slipped on line 3, 55.5 mm from Bo.
     Slowed 0.645 s to 0.675 s by 4: Al slipped on line 5, 57.5 mm from Bo.
-    Al  held  within 3.4 mm of its mark
+    Al  held  within 3.3 mm of its mark
     Bo  held  within 0.2 mm of its mark
     2 of 2 crumbs held through 1,325 frames (1.325 s) and 1 s after.
 
@@ -126,8 +130,9 @@ Rehearsing has two limits:
 
 - **Array.** Two boards of 16 × 16 piston transducers face each other, 240 mm apart. They run at
   40 kHz and full strength, and accept 32 steps of phase. Nothing echoes.
-- **Traps.** Each is a node of a standing wave between the boards. Every frame takes four rounds of
-  propagating back to the array and forward to the traps, all with one set of propagation terms.
+- **Traps.** Each is a node of a standing wave between the boards. Every frame outside a pause takes
+  four rounds of propagating back to the array and forward to the traps, all with one set of
+  propagation terms.
 - **Crumbs.** Each is a sphere 1 mm across, at 250 kg/m³. It feels gravity, drag, and Gor'kov's force
   with each wave taken as locally flat. The floor is at z = -110.
 - **Tolerance.** The pressure is within **0.25 Pa** of directly summing every transducer, where a

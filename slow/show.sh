@@ -19,7 +19,7 @@ measure replay "$scratch/phases"
 cmp "$scratch/perform.txt" "$scratch/replay.txt"
 grep -qxF '7 of 8 crumbs held through 120,000 frames (120.000 s) and 1 s after.' "$scratch/replay.txt"
 
-# This is what the first version of the program wrote. It leaves out the second after the dance.
+# This checksum of the phases and the trace leaves out the second after the dance.
 dance_lines=$(($(wc -l < "$scratch/trace.csv") - 8 * 1000))
 actual=$(head -n "$dance_lines" "$scratch/trace.csv" | cat "$scratch/phases" - | cksum)
-[ "$actual" = '3547923094 109551156' ] || { echo "the phases or the trace have changed"; exit 1; }
+[ "$actual" = '1860736306 109559318' ] || { echo "the phases or the trace have changed"; exit 1; }

@@ -77,6 +77,11 @@ pub fn Dance.marks(self, frame: Size) -> List<Point> {
   @dancers.map(dancer => dancer.route.mark(frame))
 }
 
+// Whether a frame, counting from 1, is part of a pause. The first never is.
+pub fn Dance.pauses_in(self, frame: Size) -> Bool {
+  frame > 1 and @dancers.all(dancer => dancer.route.is_still_in(frame))
+}
+
 // What can be wrong with a list of dancers' names.
 pub type BadName = unknown(Text) | empty
 

@@ -36,9 +36,9 @@ test "a dance that stays up exits with 0" with scenarios {
 
 test "the report says who fell and when" with scenarios {
   expected = """
-    Odette  held     within 0.2 mm of its mark
+    Odette  held     within 0.1 mm of its mark
     Bo      fell     left its trap at 0.005 s and hit the floor at 0.162 s
-    Zoë     strayed  left its trap at 0.100 s and ended in the air, 4.8 mm from its mark
+    Zoë     strayed  left its trap at 0.100 s and ended in the air, 4.9 mm from its mark
     1 of 3 crumbs held through 250 frames (0.250 s) and 1 s after.
 
     """
@@ -213,11 +213,46 @@ test "a dance of one frame gets its second too" with scenarios {
 }
 
 test "a dance that ends with a hold can lose a crumb afterward" with scenarios {
-  expect_ending("dancer Low at 0 0 61.5\nhold 10ms\ndancer High at 0 0 78.5\nhold 10ms", 1, [
-    "Low   fell  left its trap at 0.012 s and hit the floor at 0.153 s",
-    "High  held  within 2.3 mm of its mark",
-    "1 of 2 crumbs held through 10 frames (0.010 s) and 1 s after.",
+  expect_ending("dancer Al at 0 0 0\nhold 10ms\ndancer Bo at 3 0 6", 1, [
+    "Al  strayed  left its trap at 0.033 s and ended in the air, 2.3 mm from its mark",
+    "Bo  strayed  left its trap at 0.029 s and ended in the air, 2.6 mm from its mark",
+    "0 of 2 crumbs held through 10 frames (0.010 s) and 1 s after.",
   ])
+}
+
+const close_pair = "dancer Low at 0 0 61.5\nhold 10ms\ndancer High at 0 0 78.5\nhold 10ms"
+
+test "a close pair holds through a pause, and the second after it" with scenarios {
+  expect_ending(close_pair, 0, [
+    "Low   held  within 2.3 mm of its mark",
+    "High  held  within 2.8 mm of its mark",
+    "2 of 2 crumbs held through 10 frames (0.010 s) and 1 s after.",
+  ])
+}
+
+test "an old recording, whose phases change in a pause, replays as it was performed"
+    with scenarios {
+  choreography = dance.parse(close_pair)
+  var solver = Solver(2), saved = List<u8>()
+  frames = List.filled_by(10, _ => solver.solve(choreography.marks(0)))
+  var writer = Writer.begin(choreography, part => saved.extend(part))
+  writer.add_frames(frames, part => saved.extend(part))
+  _ = writer.finish(part => saved.extend(part))
+
+  // This is the checksum of the file that earlier versions saved.
+  expect saved.le32(saved.size - 4) == 0x4ac1_b25f
+
+  expected = """
+    Low   fell  left its trap at 0.012 s and hit the floor at 0.153 s
+    High  held  within 2.3 mm of its mark
+    1 of 2 crumbs held through 10 frames (0.010 s) and 1 s after.
+
+    """
+
+  with_tool(() => {
+    write_file("show", saved)
+    expect run_command("replay show") == CommandResult { exit_code: 1, stdout: expected }
+  })
 }
 
 test "a dance that ends with a full batch has each of its crumbs judged" with scenarios {
@@ -565,7 +600,7 @@ test "a rehearsal writes a dance that performs as it said" with scenarios {
     """
 
   held = """
-    Al  held  within 3.4 mm of its mark
+    Al  held  within 3.3 mm of its mark
     Bo  held  within 0.2 mm of its mark
     2 of 2 crumbs held through 1,325 frames (1.325 s) and 1 s after.
 
@@ -637,9 +672,9 @@ test "a chain of overlapping moves is slowed as one" with scenarios {
 
   expect_rehearsal(canon, "", 0, [
     "Slowed 0.010 s to 0.261 s by 1.25: Al slipped on line 3, 54.7 mm from Bo.",
-    "Al  held  within 2.9 mm of its mark",
+    "Al  held  within 3.0 mm of its mark",
     "Bo  held  within 0.3 mm of its mark",
-    "Cy  held  within 0.3 mm of its mark",
+    "Cy  held  within 0.4 mm of its mark",
     "3 of 3 crumbs held through 324 frames (0.324 s) and 1 s after.",
   ])
 }

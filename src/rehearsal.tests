@@ -41,9 +41,17 @@ fn plain_text(lines: [Line], passages: Passages) -> Text {
 
 fn plain_try(text: Str, within: F64?) -> (Performance, Slip?) {
   var performance = Performance(dance.parse(text)), solver = Solver(performance.performers.size)
+  var sent: Phases? = none
   while not performance.is_over() {
     if performance.is_dancing() {
-      performance.play([solver.solve(performance.dance.marks(performance.frames_played + 1))])
+      before = performance.dance.marks(performance.frames_played)
+      marks = performance.dance.marks(performance.frames_played + 1)
+
+      // In these dances, a mark that moves at all goes much further than this.
+      is_still = every i in 0..marks.size { (marks[i] - before[i]).length() < 1e-12 }
+      phases = if is_still and sent is some(last) { last } else { solver.solve(marks) }
+      performance.play([phases])
+      sent = phases
     } else {
       performance.linger()
     }

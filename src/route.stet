@@ -22,7 +22,7 @@ pub type Refusal = off_stage | too_long
 
 pub type Length = Size where it >= 1
 
-data Figure { from: Point, move: Move }
+data Figure { from: Point, move: Move, goes_nowhere: Bool }
 
 // A figure with its times.
 data Leg { from: Point, move: Move, first_frame: Size, frames: Length }
@@ -33,6 +33,7 @@ pub type Route {
   figures: Frozen<List<Figure>>,        // shared by all of a rehearsal's tries
   pub readonly cues: List<Size> = [0],  // when each figure starts, and then when the last one ends
   pub readonly end: Point,
+  written_end: Point,  // the last place that was written, which `end` can miss by a rounding error
   pub readonly frames: Size = 0,  // how long it takes to reach the end
 }
   // The figures follow each other with no gap, and fill the route's time.
@@ -44,18 +45,22 @@ pub type Route {
 
 pub fn Route.new(start: Point) -> Route {
   if not is_on_stage(start) { fail Refusal.off_stage }
-  Route { figures: Frozen.of(List<Figure>()), end: start }
+  Route { figures: Frozen.of(List<Figure>()), end: start, written_end: start }
 }
 
 pub fn Route.add(edit self, move: Move, frames: Length) {
   if not move.stays_on_stage(@end) { fail Refusal.off_stage }
   total = Size.of(@frames + frames) else fail Refusal.too_long
 
-  figure = Figure { from: @end, move }
+  figure = Figure { from: @end, move, goes_nowhere: move.goes_nowhere(@written_end) }
   @figures.edit_value(figures => figures.push(figure))
   @cues.push(total)
   @end = move.mark(@end, 1.0)
   @frames = total
+  match move {
+    :glide(to) | :dash(to) => @written_end = to
+    :circle(_) | :hold => if not figure.goes_nowhere { @written_end = @end }
+  }
 }
 
 // Returns when each glide, dash and circle starts and ends.
@@ -79,6 +84,12 @@ pub fn Route.moves_begun_before(self, frame: Size) -> Size {
   @cues[..@cues.size - 1].partition_point(start => start < frame)
 }
 
+// Whether the mark stays put during a frame, counting from 1. This goes by the moves and not by the
+// marks, since rounding can nudge a mark that's still, or hide the start of a very slow glide.
+pub fn Route.is_still_in(self, frame: Length) -> Bool {
+  frame > @frames or @figures.value[@moves_begun_before(frame) - 1].goes_nowhere
+}
+
 // Whether two routes differ in nothing but their times.
 pub spec fn Route.has_moves_of(self, other: Route) -> Bool {
   identical(@figures.value, other.figures.value) and identical(@end, other.end)
@@ -100,7 +111,7 @@ pub fn Route.retimed(self, timing: Timing) -> Route {
   proof keeps_apart(timing, 0, 0)
   moved = timing.move_all(@cues)
   frames = Size.of(moved[moved.size - 1]) else fail Refusal.too_long
-  Route { figures: @figures, cues: moved.map(cue => Size(cue)), end: @end, frames }
+  Route { ..self, cues: moved.map(cue => Size(cue)), frames }
 }
 
 // Whether a route with the same moves is sure to have the same marks, up to and including a frame.
@@ -143,7 +154,7 @@ spec fn Route.covers(self, number: Int, frame: Int) -> Bool {
 fn Route.leg(self, number: Size) -> Leg {
   require number < @figures.value.size
 
-  Figure { from, move } = @figures.value[number]
+  Figure { from, move, .. } = @figures.value[number]
   Leg { from, move, first_frame: @cues[number], frames: @length_of(number) }
 }
 
@@ -221,6 +232,14 @@ inline fn Move.mark(self, from: Point, progress: F64) -> Point {
     :glide(to) => from.mix(to, eased(progress))
     :dash(to) => from.mix(to, progress)
     :circle(turn) => turn.mark(from, eased(progress))
+  }
+}
+
+fn Move.goes_nowhere(self, from: Point) -> Bool {
+  match self {
+    :hold => true
+    :glide(to) | :dash(to) => to == from
+    :circle(turn) => turn.rise == 0.0 and (turn.radians == 0.0 or turn.axis == from.xy())
   }
 }
 

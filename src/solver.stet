@@ -80,7 +80,7 @@ pub type Solver {
   moved: List<Size> = [],        // the traps that need new terms in this frame
   strengths: List<F64>,          // one for each lane of each bank
   scratch: Box<Scratch> = Box.of(Scratch {}),
-  has_run: Bool = false,
+  pub readonly last_phases: Phases? = none,
 }
 
 pub fn Solver.new(trap_count: Size) -> Solver {
@@ -118,11 +118,13 @@ pub fn Solver.solve(edit self, marks: [Point]) -> Phases {
   // However many iterations there are, each board's propagation terms are worked out only once.
   claim sound.aim.calls.size <= 2
 
+  is_first = @last_phases is none
+
   // A trap that stays where it was keeps its terms.
   @moved.clear()
   for trap, mark in marks {
     at = mark.to_f32()
-    if not @has_run or at != @aimed[trap] {
+    if is_first or at != @aimed[trap] {
       @aimed[trap] = at
       @sights[trap] = Sight(at)
       @moved.push(trap)
@@ -130,7 +132,7 @@ pub fn Solver.solve(edit self, marks: [Point]) -> Phases {
   }
 
   edit scratch = @scratch.value
-  rounds = if @has_run { iterations } else { first_iterations }
+  rounds = if is_first { first_iterations } else { iterations }
   for round in 0..rounds {
     // One board's terms about fill the processor's nearest cache. So each board goes back and
     // forward before the other does, and a round begins with the board that ended the last one.
@@ -151,8 +153,9 @@ pub fn Solver.solve(edit self, marks: [Point]) -> Phases {
     for edit bank in @banks { bank.correct(mean_strength) }
   }
 
-  @has_run = true
-  device.round_phases(scratch.drive)
+  phases = device.round_phases(scratch.drive)
+  @last_phases = phases
+  phases
 }
 
 // Replaces `frames` with the phases for the next `count` frames of a dance, which follow the first
@@ -174,7 +177,14 @@ pub fn Solver.solve_batch(
       marks[i] = run[n % run_frames]
     }
 
-    frames.push(@solve(marks))
+    // The iteration needn't settle, so running it on still marks can shake their crumbs out.
+    frames.push(
+      if dance.pauses_in(solved + n + 1) {
+        @last_phases else panic("the first frame wasn't solved")
+      } else {
+        @solve(marks)
+      }
+    )
   }
 }
 

@@ -19,8 +19,9 @@ expect_line() {
 }
 
 # A recording only replays as it was performed while the arithmetic stays the same to the last bit.
-# These checksums of the phases and the trace are from the first version of the program. They leave
-# out the second after the dance, which has to have 1,000 rows for each crumb.
+# These checksums of the phases and the trace are from the first version of the program, unless the
+# dance has a pause. They leave out the second after the dance, which has to have 1,000 rows for each
+# crumb.
 expect_checksum() {
   crumbs=$(($(wc -l < report) - 1))
   dance_lines=$(($(wc -l < live.csv) - 1000 * crumbs))
@@ -43,14 +44,14 @@ expect_checksum '1241410296 3682388'
 expect_line '2 of 2 crumbs held through 6,000 frames (6.000 s) and 1 s after.'
 
 fly "$dances/lurch.dance" 1
-expect_checksum '438496317 1318106'
+expect_checksum '2860893656 1318229'
 expect_line 'Grace  held     within 0.4 mm of its mark'
-expect_line 'Hasty  fell     left its trap at 1.004 s and hit the floor at 1.163 s'
-expect_line 'Dozy   strayed  left its trap at 1.501 s and ended in the air, 4.8 mm from its mark'
+expect_line 'Hasty  fell     left its trap at 1.004 s and hit the floor at 1.162 s'
+expect_line 'Dozy   strayed  left its trap at 1.501 s and ended in the air, 4.7 mm from its mark'
 
 # The duets and the solver share the cores, and however many there are, the answers are the same.
 for cores in 1 2 3 7; do
   STET_CORES=$cores "$PROGRAM" perform "$dances/lurch.dance" --save phases --trace live.csv > again || [ $? -eq 1 ]
   cmp report again
-  expect_checksum '438496317 1318106'
+  expect_checksum '2860893656 1318229'
 done
