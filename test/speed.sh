@@ -53,3 +53,9 @@ timeout 60 ./crumbs perform long.dance --only d7,d2 --save phases > answer || [ 
 grep -qF 'of 2 crumbs held through 120,000 frames' answer
 cmp answer report
 cmp phases pair.phases
+
+# A thousand crumbs share one trap, and both counts of them have a comma.
+awk 'BEGIN { for (i = 0; i < 1000; i++) print "dancer d" i " at 0 0 0\nhold 2ms" }' > crowd.dance
+./crumbs perform crowd.dance > report
+tail -n 1 report | grep -xF '1,000 of 1,000 crumbs held through 2 frames (0.002 s) and 1 s after.' ||
+  { echo "the crowd's report ends: $(tail -n 1 report)"; exit 1; }
