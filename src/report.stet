@@ -16,7 +16,7 @@ pub fn summary(performance: Performance) -> Text {
   cast = performance.performers.size.with_noun("crumb", "crumbs")
   length = "{frames.with_noun("frame", "frames")} ({seconds(frames)} s)"
   unicode.format_table(cast_rows(performance), [])
-    + "{held} of {cast} held through {length} and 1 s after.\n"
+    + "{held.with_commas()} of {cast} held through {length} and 1 s after.\n"
 }
 
 // Returns each dancer's name, and what became of its crumb.
