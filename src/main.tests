@@ -449,6 +449,25 @@ test "a damaged recording leaves no trace" with scenarios {
   })
 }
 
+test "nor does it send one to standard output, even if it comes through a pipe" with scenarios {
+  damaged = concat([
+    "CRUMBS",
+    [0, 1, 29, 0, 0, 0, 0, 0, 0, 0],
+    "dancer A at 0 0 0\n  hold 2ms\n",
+    [u8(1); 1024],
+    "oops",
+  ])
+
+  name = each("bad", "/dev/stdin")
+  with_tool(() => {
+    write_file("bad", damaged)
+    expect run_command("replay {name} --trace /dev/stdout", input: damaged) == CommandResult {
+      exit_code: 2,
+      stderr: "crumbs: {name}: the recording is damaged, since its checksum is wrong\n",
+    }
+  })
+}
+
 const neighbors = """
   dancer Al at 0 0 0
     hold 1s
