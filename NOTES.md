@@ -8,7 +8,7 @@ None.
 2. Crumbs feel only the field of the rounded phases that were sent, and never the solver's ideal one.
 3. That field is within the stated tolerance of adding up every transducer's contribution directly.
 4. A replay gives the same report, trace and exit code as the live run, and a damaged recording is
-   refused.
+   refused. A recording that's refused gives no report, and sends no byte of trace anywhere.
 5. Every crumb that falls is reported, with the time that it fell, and no other is said to have.
 6. A gentle dance for five dancers or fewer stays up while its marks stay more than 40 mm apart, and
    a sharp enough lurch leaves a crumb behind.
@@ -38,7 +38,8 @@ None.
   read into memory before it's refused.
 - A time is rounded down to the microsecond, and then has to be whole frames.
 - Names have to differ, and can't have a comma, a double quote, a # or a control character.
-- A damaged recording gets no report, and no trace file.
+- A named pipe that's given for the trace of a refused recording is still opened and closed, so that
+  its reader isn't left waiting.
 - Each output file is replaced whole or not at all, and can't be the input or the other output,
   even through a symbolic or hard link. If one can't be written, the other may have been.
 - Ctrl-C leaves the old outputs whole. It may leave a hidden `.NAME.….saving~` beside each, which can

@@ -16,6 +16,10 @@ A replay flies the saved phases without the solver or the dance's file, and prin
 With either command, `--trace` writes each crumb's position after each frame as CSV. If the phases
 or the trace are piped or redirected through `/dev/stdout`, the report goes to standard error.
 
+A recording that's refused gives no report and no trace. So if a replay's trace goes to a pipe, a
+terminal or a descriptor such as `/dev/stdout`, the whole recording is first checked and kept in
+memory, which takes about 0.5 MB for each second of the dance.
+
 After every dance, the array keeps sending the last frame's phases for one more second, and each mark
 stays where it ended. The report, the trace and the exit code all take in that second, so a time may
 be later than the dance's end. A recording has only the dance's own frames, and a replay adds the

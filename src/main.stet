@@ -1,6 +1,6 @@
 // The command line. README.md describes it.
 import cli
-import file_details { resolve_link }
+import file_details { metadata, resolve_link }
 import io
 import parallel
 import system
@@ -64,6 +64,7 @@ fn perform(file: cli.File, options: PerformOptions) -> Performance {
 
   var performance = Performance(choreography)
   with_trace(options.trace, add_trace => {
+    add_trace(report.trace_header)
     with_output(options.save, save => {
       _ = play_live(edit performance, options.trace is not none, save, add_trace)
     })
@@ -164,11 +165,24 @@ fn play_and_solve(
 fn replay(file: cli.File, options: ReplayOptions) -> Performance {
   claim if succeeds { result.can_be_judged() }
 
+  // No row is made for a stream until the whole recording has been accepted.
+  claim before report.trace_rows(_, _) {
+    options.trace is none or is_stream returned false or Reader.finish returned _
+  }
+
   refuse_overlap(file, options.trace, io.is_same_file)
 
+  is_streamed = options.trace is some(trace) and is_stream(trace.path())
   var finished: Performance? = none
   with_trace(options.trace, add_trace => {
-    finished = play_saved(io.reader(file.path()), options.trace is not none, add_trace) catch e {
+    finished = {
+      input = io.reader(file.path())
+      if is_streamed {
+        check_and_play(input, add_trace)
+      } else {
+        play_saved(input, options.trace is not none, add_trace)
+      }
+    } catch e {
       fail match e {
         Damage(damage) => Failure.bad_input("{file.text()}: {damage.message}")
         io.Error(error) => Failure.bad_input(error.unquoted())
@@ -180,6 +194,7 @@ fn replay(file: cli.File, options: ReplayOptions) -> Performance {
   finished else panic("with_trace didn't run the replay")
 }
 
+// Plays each batch as it's read. So the trace has to be thrown away if this fails.
 fn play_saved(
   take input: io.Reader,
   is_traced: Bool,
@@ -206,6 +221,7 @@ fn play_saved(
   claim if succeeds { Performance.play.calls.size == Reader.next_frames.calls.size }
   claim if succeeds { Reader.finish returned _ }
 
+  add_trace(report.trace_header)
   var (reader, choreography) = Reader.begin(input)
   var performance = Performance(choreography), rows = List<u8>()
   while performance.is_dancing() {
@@ -223,6 +239,41 @@ fn play_saved(
 
   reader.finish()
   play_out(edit performance, is_traced, edit rows, add_trace)
+  performance
+}
+
+// Adds nothing to the trace until the whole recording is known to be good. It's kept in memory,
+// since a pipe can't be read twice, and a file could change between two readings.
+fn check_and_play(take input: io.Reader, add_trace: fn([u8]) fails Failure) -> Performance {
+  proved require recording.is_unread(input)
+
+  // As with `play_saved`, it only succeeds if the file is the recording of just what it played.
+  claim if succeeds {
+    result.can_be_judged() and result.dance.value.is_as_written()
+  }
+
+  claim every contents: List<u8> {
+    if succeeds and io.holds(input.name, contents) {
+      contents == recording.file_of(result.dance.source, result.dance_phases())
+    }
+  }
+
+  var (reader, choreography) = Reader.begin(input)
+  frames = reader.next_frames(choreography.frames)
+  reader.finish()
+
+  add_trace(report.trace_header)
+  var performance = Performance(choreography), rows = List<u8>()
+  while performance.is_dancing() {
+    invariant performance.phases == frames[..performance.frames_played]
+
+    played = performance.frames_played
+    performance.play(frames[played..played + performance.batch_after(played)])
+    report.trace_rows(performance, edit rows)
+    add_trace(rows)
+  }
+
+  play_out(edit performance, true, edit rows, add_trace)
   performance
 }
 
@@ -249,7 +300,7 @@ fn play_out(
 }
 
 // A replay of a live run's recording leaves every crumb just as that run did. Apart from the
-// length, the requirements are what `perform`, `play_live` and `play_saved` claim.
+// length, the requirements are what `perform`, `play_live` and `replay`'s two players claim.
 pub proof fn replay_is_the_same(live: Performance, again: Performance) {
   require live.frames_played <= 1 << 48, again.frames_played <= 1 << 48  // over 8,000 years
   require live.dance.value.is_as_written(), again.dance.value.is_as_written()
@@ -300,7 +351,6 @@ fn with_trace(file: cli.File?, play: fn(fn([u8]) fails Failure) fails Failure) {
   }
 
   with_output(file, add => {
-    add(report.trace_header)
     play(rows => {
       add(rows) catch e { fail Failure.lost_output(e.unquoted()) }
     })
@@ -339,6 +389,18 @@ fn is_same_output(first: Path, second: Path) -> Bool {
   }
 
   io.is_within(resolve_link(first), resolve_link(second))
+}
+
+// Whether what's written to an output can't be taken back, as it can from a file that's saved
+// whole. A descriptor, such as /dev/stdout, is a stream even if it leads to a file.
+fn is_stream(output: Path) -> Bool {
+  // These go by their names, whether or not there's anything there.
+  name = output.display()
+  if name.starts_with("/dev/") and not name.starts_with("/dev/shm/") { return name != "/dev/null" }
+
+  // A link to a descriptor can't be resolved. Any other failure is reported by the write.
+  found = metadata(resolve_link(output), follow: false) catch _ { return true }
+  found is some(existing) and existing.kind != :file
 }
 
 // Whether this output goes to the same file or pipe as standard output. A terminal or /dev/null

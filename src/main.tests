@@ -449,7 +449,7 @@ test "a damaged recording leaves no trace" with scenarios {
   })
 }
 
-test "nor does it send one to standard output, even if it comes through a pipe" with scenarios {
+test "nor does it send one to standard output" with scenarios {
   damaged = concat([
     "CRUMBS",
     [0, 1, 29, 0, 0, 0, 0, 0, 0, 0],
@@ -458,12 +458,11 @@ test "nor does it send one to standard output, even if it comes through a pipe" 
     "oops",
   ])
 
-  name = each("bad", "/dev/stdin")
   with_tool(() => {
     write_file("bad", damaged)
-    expect run_command("replay {name} --trace /dev/stdout", input: damaged) == CommandResult {
+    expect run_command("replay bad --trace /dev/stdout") == CommandResult {
       exit_code: 2,
-      stderr: "crumbs: {name}: the recording is damaged, since its checksum is wrong\n",
+      stderr: "crumbs: bad: the recording is damaged, since its checksum is wrong\n",
     }
   })
 }

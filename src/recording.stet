@@ -6,8 +6,9 @@
 //   512 bytes for each frame, one phase for each transducer in device.stet's order
 //   4 bytes   the CRC-32 of all that comes before, lowest byte first
 //
-// It's written and read a few frames at a time, so a long one needs no more memory than a short
-// one. But the choreography is read whole, at whatever size is given for it, even a damaged one.
+// It can be written and read a few frames at a time, so a long one needs no more memory than a
+// short one. But the choreography is read whole, at whatever size is given for it, even a damaged
+// one.
 part proofs/recording
 
 import crc
@@ -152,6 +153,8 @@ pub fn Reader.begin(take input: io.Reader) -> (Reader, Dance) {
   (reader, choreography)
 }
 
+const max_reserved_frames = 256
+
 pub fn Reader.next_frames(edit self, count: Size) -> List<Phases> {
   claim if succeeds { result.size == count }
   claim if succeeds { @seen == old @seen + all_bytes_of(result) }
@@ -161,8 +164,9 @@ pub fn Reader.next_frames(edit self, count: Size) -> List<Phases> {
     if succeeds and io.holds(@name(), contents) and (old self).is_in(contents) { @is_in(contents) }
   }
 
+  // The count comes from the recording, so it may be damaged, and far more than the file holds.
   var frames = List<Phases>()
-  frames.reserve(count)
+  frames.reserve(min(count, max_reserved_frames))
   for _ in 0..count {
     frames.push(decode_frame(@read(transducer_count)) else fail Damage.bad_phase)
   }
