@@ -59,3 +59,30 @@ awk 'BEGIN { for (i = 0; i < 1000; i++) print "dancer d" i " at 0 0 0\nhold 2ms"
 ./crumbs perform crowd.dance > report
 tail -n 1 report | grep -xF '1,000 of 1,000 crumbs held through 2 frames (0.002 s) and 1 s after.' ||
   { echo "the crowd's report ends: $(tail -n 1 report)"; exit 1; }
+
+# A try costs the same however large the show is. So rehearsing many leaps in the middle of a bulky
+# show takes about as long as the leaps alone and the bulk alone, whatever the bulk is made of.
+show() {
+  awk -v leaps="$1" -v bulk="$2" '
+    function pad() { if (bulk != "") for (i = 0; i < 100000; i++) print bulk }
+    BEGIN {
+      print "dancer A at 0 0 0"
+      pad()
+      for (n = 0; n < leaps; n++) print "glide to", n % 2 ? 0 : 20, "0 0 in 20ms\nhold 100ms"
+      pad()
+      print "hold 1ms"
+    }' > show.dance
+}
+
+export STET_CORES=1
+show 500 ''
+leaps_alone=$(seconds_for 0 rehearse show.dance)
+for bulk in 'hold 1ms' 'dash to 0 0 0 in 1ms' "# $(printf '%0200d' 0)"; do
+  show 0 "$bulk"
+  bulk_alone=$(seconds_for 0 rehearse show.dance)
+  show 500 "$bulk"
+  together=$(seconds_for 0 rehearse show.dance)
+  [ "$(grep -c '^Slowed' answer)" -eq 500 ]
+  awk "BEGIN { exit !($together <= 2 * ($leaps_alone + $bulk_alone)) }" ||
+    { echo "leaps took $leaps_alone s, '$bulk' $bulk_alone s, and both $together s"; exit 1; }
+done
