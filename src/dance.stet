@@ -9,11 +9,13 @@ import ./timing { Timing, keeps_apart }
 pub type Dancer {
   pub readonly name: Text,
   pub readonly route: Route,
-  pub readonly lines: List<Int>,  // the number of its `dancer` line, and then of each move's line
+
+  // The number of its `dancer` line, and then of each move's line.
+  pub readonly lines: Frozen<List<Int>>,
 }
 
 pub type Dance {
-  pub readonly source: Text,  // the choreography as it was written
+  pub readonly source: Frozen<Text>,  // the choreography as it was written, before any retiming
   pub readonly dancers: List<Dancer>,
   pub readonly frames: Length,  // as many as the longest route has
 }
@@ -62,7 +64,7 @@ pub fn parse(bytes: [u8]) -> Dance {
 
   longest = dancers.map(dancer => dancer.route.frames).max() else 0
   frames = Length.of(longest) else fail Mistake { line: none, problem: :nothing_to_do }
-  Dance { source, dancers, frames }
+  Dance { source: Frozen.of(source), dancers, frames }
 }
 
 // Whether a dance is just what its own choreography reads as.
@@ -173,26 +175,38 @@ pub proof fn retiming_keeps_order(
   keeps_apart(timing, written.dancers[first].route.cues[m], written.dancers[second].route.cues[n])
 }
 
-// Returns the slowed dance, and its choreography with the new times. A rehearsal does this for
-// every try, so it doesn't take the time to read that text again.
+// Returns the slowed dance, which shares this one's text.
 pub fn Dance.retimed(self, timing: Timing) -> Dance {
   claim if succeeds { result.is_retiming_of(self, timing) }
 
-  var dancers = List<Dancer>(), changes = List<(Int, Length)>()
+  var dancers = List<Dancer>()
   for dancer in @dancers {
     slowed = dancer.route.retimed(timing) catch _ {
       fail Mistake { line: none, problem: :too_long }
     }
 
-    for move, line in dancer.lines[1..] {
-      frames = slowed.length_of(move)
-      if frames != dancer.route.length_of(move) { changes.push((line, frames)) }
-    }
-
     dancers.push(Dancer { name: dancer.name, route: slowed, lines: dancer.lines })
   }
 
-  Dance { source: with_times(@source, changes), dancers, frames: timing.move_all([@frames])[0] }
+  Dance { source: @source, dancers, frames: timing.move_all([@frames])[0] }
+}
+
+// Returns the choreography with the times of a retimed dance.
+pub fn Dance.rewritten(self, retimed: Dance) -> Text {
+  var changes = List<(Int, Length)>()
+  for i, dancer in @dancers {
+    for move, line in dancer.lines.value[1..] {
+      frames = retimed.dancers[i].route.length_of(move)
+      if frames != dancer.route.length_of(move) { changes.push((line, frames)) }
+    }
+  }
+
+  with_times(@source, changes)
+}
+
+// Whether two dances have the same dancers, lines, moves and times, whatever their text.
+pub fn Dance.matches(self, other: Dance) -> Bool {
+  @frames == other.frames and @dancers == other.dancers
 }
 
 // Each change has a line's number and its new time. They're in the order of the lines.
@@ -222,7 +236,11 @@ fn read_line(words: [Str], line: Int, edit dancers: List<Dancer>) {
     ["dancer", name, "at", x, y, z] => {
       if name.chars.any(c => c.is_unsafe_to_print() or c is ',' | '"') { fail Problem.bad_name }
       if dancers.any(dancer => dancer.name == name) { fail Problem.repeated_name }
-      dancers.push(Dancer { name, route: Route(point(x, y, z)), lines: [line] })
+      dancers.push(Dancer {
+        name,
+        route: Route(point(x, y, z)),
+        lines: Frozen.of(List.filled(1, line)),
+      })
     }
     ["dancer", ..] => fail Problem.bad_dancer
     else => {
@@ -230,7 +248,7 @@ fn read_line(words: [Str], line: Int, edit dancers: List<Dancer>) {
       if dancers.is_empty() { fail Problem.no_dancer_yet }
       edit dancer = dancers[dancers.size - 1]
       dancer.route.add(move, frames)
-      dancer.lines.push(line)
+      dancer.lines.edit_value(lines => lines.push(line))
     }
   }
 }

@@ -84,9 +84,10 @@ test "retiming rewrites the times that changed, and no other byte" {
 
   var timing = written.timing()
   expect written.retimed(timing) == written
+  expect written.rewritten(written) == written.source.value
 
   timing.slow(0, :threefold)
-  expect written.retimed(timing).source
+  expect written.rewritten(written.retimed(timing))
     == "\u{feff}# 1s\r\ndancer Zoë at 0 0 0\r\n\thold 0.1s\n\n"
       + "  glide to 1 0 0 in\t30ms \t# in 0.01s # é\r\n"
       + "  dash to 2 0 0 in 1s\r\n"
@@ -100,7 +101,7 @@ test "a retimed dance is what its new choreography reads as" (slowings: List<(u8
   for (passage, factor) in slowings { timing.slow(passage % 4, factor) }
 
   slowed = written.retimed(timing)
-  expect parse(slowed.source) == slowed
+  expect parse(written.rewritten(slowed)).matches(slowed)
 }
 
 test "a dance can't be slowed beyond counting" {
@@ -117,9 +118,9 @@ test "leaving dancers out deletes their lines, and no other byte" {
       + "dancer Bo at 0 50 0\nhold 1ms"
   )
 
-  expect written.only(["Zoë"]).source
+  expect written.only(["Zoë"]).source.value
     == "\u{feff}dancer Zoë at 0 0 0 # é\r\n\thold 2s\r\n\r\n# dancer Bo\n  # wait\n"
-  expect written.only(["Bo", "hold"]).source
+  expect written.only(["Bo", "hold"]).source.value
     == "\r\n# dancer Bo\ndancer hold at 50 0 0\n  # wait\n  hold 3ms # dancer Zoë\n"
       + "dancer Bo at 0 50 0\nhold 1ms"
   expect written.only(["Bo", "Zoë", "hold", "Bo"]) == written

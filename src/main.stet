@@ -337,10 +337,11 @@ fn rehearse(file: cli.File, options: RehearseOptions) -> Answer {
 
   // `perform` has to read the new text as just the dance that was flown.
   flown = mended.performance.dance.value
-  reread = dance.parse(flown.source) catch _ { panic("the new dance can't be read") }
-  if reread != flown { panic("the new dance isn't the one that was flown") }
+  text = written.rewritten(flown)
+  reread = dance.parse(text) catch _ { panic("the new dance can't be read") }
+  if not reread.matches(flown) { panic("the new dance isn't the one that was flown") }
 
-  with_output(options.write, add => add(flown.source))
+  with_output(options.write, add => add(text))
   Answer { text: report.mended_summary(mended), is_flawless: true }
 }
 

@@ -123,7 +123,8 @@ fn expect_as_model(lines: [Line], within: F64?) {
 
   actual = mend(written, within)
   expect actual.slowings == slowings
-  expect actual.performance.dance.value == performance.dance.value
+  expect actual.performance.dance.matches(performance.dance.value)
+  expect written.rewritten(actual.performance.dance.value) == performance.dance.source.value
   expect actual.performance.performers == performance.performers
 }
 
@@ -145,7 +146,8 @@ test "passages, new times and blame agree with the model" (
     == passages
 
   slowed = written.retimed(timing)
-  expect slowed == dance.parse(plain_text(lines, passages))
+  expect slowed.matches(dance.parse(plain_text(lines, passages)))
+  expect written.rewritten(slowed) == plain_text(lines, passages)
 
   starts = passages.map(passage => plain_time(passage.0, passages))
   for time in 0..=slowed.frames {
