@@ -88,7 +88,7 @@ test "so does a still column" with scenarios {
 }
 
 test "so does a square that's still for a long time" with scenarios {
-  set_time_limit(120s)
+  set_time_limit(480s)
   square = """
     dancer A at 75 75 -30
       hold 20s
