@@ -4,7 +4,7 @@ import vectors { vec2, vec3 }
 import ./device
 import ./route { Length, Move, Route, Turn }
 import ./sound { Point }
-import ./timing { Timing, keeps_apart }
+import ./timing { Span, Timing, keeps_apart, passages_of }
 
 pub type Dancer {
   pub readonly name: Text,
@@ -133,12 +133,11 @@ fn without_lines(source: Str, deleted: Set<Int>) -> Text {
   kept
 }
 
-// Returns the dance's passages, with none of them slowed.
-pub fn Dance.timing(self) -> Timing {
-  Timing(@dancers.flat_map(dancer => dancer.route.moving_spans()))
+pub fn Dance.passages(self) -> List<Span> {
+  passages_of(@dancers.flat_map(dancer => dancer.route.moving_spans()))
 }
 
-// Whether two dances have the same dancers and moves, whatever their times.
+// Whether two dances have the same dancers and moves, however they're slowed.
 pub spec fn Dance.has_moves_of(self, other: Dance) -> Bool {
   @dancers.size == other.dancers.size and every i, dancer in @dancers {
     dancer.name == other.dancers[i].name and dancer.route.has_moves_of(other.dancers[i].route)
@@ -148,7 +147,9 @@ pub spec fn Dance.has_moves_of(self, other: Dance) -> Bool {
 // Whether only times have changed, and every line's start and end is where the timing puts it.
 pub spec fn Dance.is_retiming_of(self, written: Dance, timing: Timing) -> Bool {
   @has_moves_of(written) and every i, dancer in written.dancers {
-    every n, cue in dancer.route.cues { @dancers[i].route.cues[n] == timing.moved(cue) }
+    every n in 0..=dancer.route.moves() {
+      @dancers[i].route.cue_at(n) == timing.moved(dancer.route.cue_at(n))
+    }
   }
 }
 
@@ -164,31 +165,37 @@ pub proof fn retiming_keeps_order(
   n: Size,
 ) {
   require slowed.is_retiming_of(written, timing)
-  require first < written.dancers.size, m < written.dancers[first].route.cues.size
-  require second < written.dancers.size, n < written.dancers[second].route.cues.size
+  require first < written.dancers.size, m <= written.dancers[first].route.moves()
+  require second < written.dancers.size, n <= written.dancers[second].route.moves()
 
-  spec gap = written.dancers[second].route.cues[n] - written.dancers[first].route.cues[m]
-  spec new_gap = slowed.dancers[second].route.cues[n] - slowed.dancers[first].route.cues[m]
+  spec gap = written.dancers[second].route.cue_at(n) - written.dancers[first].route.cue_at(m)
+  spec new_gap = slowed.dancers[second].route.cue_at(n) - slowed.dancers[first].route.cue_at(m)
   claim if gap >= 0 { new_gap >= gap }
   claim if gap == 0 { new_gap == 0 }
 
-  keeps_apart(timing, written.dancers[first].route.cues[m], written.dancers[second].route.cues[n])
+  keeps_apart(
+    timing,
+    written.dancers[first].route.cue_at(m),
+    written.dancers[second].route.cue_at(n),
+  )
 }
 
-// Returns the slowed dance, which shares this one's text.
+// Returns the slowed dance. A rehearsal does this for every try, so it mustn't take longer for a
+// dance with more lines or text.
 pub fn Dance.retimed(self, timing: Timing) -> Dance {
   claim if succeeds { result.is_retiming_of(self, timing) }
 
+  shared_timing = Frozen.of(timing)
   var dancers = List<Dancer>()
   for dancer in @dancers {
-    slowed = dancer.route.retimed(timing) catch _ {
+    slowed = dancer.route.retimed(shared_timing) catch _ {
       fail Mistake { line: none, problem: :too_long }
     }
 
     dancers.push(Dancer { name: dancer.name, route: slowed, lines: dancer.lines })
   }
 
-  Dance { source: @source, dancers, frames: timing.move_all([@frames])[0] }
+  Dance { source: @source, dancers, frames: timing.move(@frames) }
 }
 
 // Returns the choreography with the times of a retimed dance.
@@ -206,7 +213,10 @@ pub fn Dance.rewritten(self, retimed: Dance) -> Text {
 
 // Whether two dances have the same dancers, lines, moves and times, whatever their text.
 pub fn Dance.matches(self, other: Dance) -> Bool {
-  @frames == other.frames and @dancers == other.dancers
+  @frames == other.frames and @dancers.size == other.dancers.size and every i, dancer in @dancers {
+    Dancer { name, route, lines } = other.dancers[i]
+    dancer.name == name and dancer.lines == lines and dancer.route.matches(route)
+  }
 }
 
 // Each change has a line's number and its new time. They're in the order of the lines.

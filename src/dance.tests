@@ -82,11 +82,11 @@ test "retiming rewrites the times that changed, and no other byte" {
       + "dancer 1s at 50 0 0\nhold PT0.105S#1s\nhold\u{c}2ms\r\nhold 1s"
   )
 
-  var timing = written.timing()
+  var timing = Timing()
   expect written.retimed(timing) == written
   expect written.rewritten(written) == written.source.value
 
-  timing.slow(0, :threefold)
+  timing.slow(written.passages()[0], :threefold)
   expect written.rewritten(written.retimed(timing))
     == "\u{feff}# 1s\r\ndancer Zoë at 0 0 0\r\n\thold 0.1s\n\n"
       + "  glide to 1 0 0 in\t30ms \t# in 0.01s # é\r\n"
@@ -94,20 +94,23 @@ test "retiming rewrites the times that changed, and no other byte" {
       + "dancer 1s at 50 0 0\nhold 115ms#1s\nhold\u{c}6ms\r\nhold 1006ms"
 }
 
-test "a retimed dance is what its new choreography reads as" (slowings: List<(u8, Factor)>) {
+test "a retimed dance is what its new choreography reads as" (factors: [Factor; 4]) {
   written = parse(every_move)
-  var timing = written.timing()
-  expect timing.passages.size == 4
-  for (passage, factor) in slowings { timing.slow(passage % 4, factor) }
+  passages = written.passages()
+  expect passages.size == 4
+
+  var timing = Timing()
+  for i, passage in passages { timing.slow(passage, factors[i]) }
 
   slowed = written.retimed(timing)
   expect parse(written.rewritten(slowed)).matches(slowed)
+  expect written.matches(slowed) == factors.all(factor => factor is :as_written)
 }
 
 test "a dance can't be slowed beyond counting" {
   written = parse("dancer A at 0 0 0" + "\nglide to 1 0 0 in 9000y".repeat(250))
-  var timing = written.timing()
-  timing.slow(0, :eightfold)
+  var timing = Timing()
+  timing.slow(written.passages()[0], :eightfold)
   expect written.retimed(timing) fails Mistake { line: none, problem: :too_long }
 }
 

@@ -32,7 +32,8 @@ pub fn mend(written: Dance, within: F64?) -> Mended {
       and result.performance.is_steady_for(result.performance.frames_played, within)
   }
 
-  var timing = written.timing(), first_slips = Map<Size, Slip>()
+  passages = written.passages()
+  var timing = Timing(), first_slips = List<Slip>()  // one for each slowed passage
   var checkpoint = Stage {
     performance: Performance(written.retimed(timing)),
     solver: Solver(written.dancers.size),
@@ -45,20 +46,20 @@ pub fn mend(written: Dance, within: F64?) -> Mended {
     invariant checkpoint.is_steady(within)
 
     var stage = copy checkpoint
-    some(slip) = stage.fly_until_slip(timing, within, edit checkpoint) else {
-      slowings = first_slips.map((number, first) => {
+    some(slip) = stage.fly_until_slip(passages, timing, within, edit checkpoint) else {
+      slowings = List.filled_by(first_slips.size, number => {
         passage = timing.passages[number]
-        Slowing { passage: passage.span, factor: passage.factor, slip: first }
+        Slowing { passage: passage.span, factor: passage.factor, slip: first_slips[number] }
       })
 
       return Mended { performance: stage.performance, slowings, timing: proof_only(timing) }
     }
 
-    blamed = timing.passage_before(slip.frame) else fail Unmendable { passage: none, slip }
-    passage = timing.passages[blamed]
-    factor = passage.factor.next() else fail Unmendable { passage: passage.span, slip }
-    timing.slow(blamed, factor)
-    if not first_slips.has(blamed) { first_slips[blamed] = slip }
+    blamed = timing.passage_before(passages, slip.frame)
+      else fail Unmendable { passage: none, slip }
+    factor = timing.factor_of(blamed)
+    timing.slow(blamed, factor.next() else fail Unmendable { passage: blamed, slip })
+    if factor is :as_written { first_slips.push(slip) }
     checkpoint.performance.switch_to(written.retimed(timing))
   }
 }
@@ -74,7 +75,13 @@ spec fn Stage.is_steady(self, within: F64?) -> Bool {
 const max_batch_frames = 64
 
 // Moves the checkpoint along, to the batch in which the latest passage started.
-fn Stage.fly_until_slip(edit self, timing: Timing, within: F64?, edit checkpoint: Stage) -> Slip? {
+fn Stage.fly_until_slip(
+  edit self,
+  passages: [Span],
+  timing: Timing,
+  within: F64?,
+  edit checkpoint: Stage,
+) -> Slip? {
   proved require identical(checkpoint.performance.dance, @performance.dance)
   proved require @is_steady(within), checkpoint.is_steady(within)
 
@@ -100,7 +107,10 @@ fn Stage.fly_until_slip(edit self, timing: Timing, within: F64?, edit checkpoint
 
     found = slip.find(@performance, within)
     reached = found?.frame else solved
-    if timing.passage_before(reached) != timing.passage_before(played) { checkpoint = before }
+    if timing.passage_before(passages, reached) != timing.passage_before(passages, played) {
+      checkpoint = before
+    }
+
     if found is not none { return found }
     swap(edit frames, edit next_frames)
   }

@@ -134,16 +134,17 @@ test "passages, new times and blame agree with the model" (
 ) {
   lines = random_lines(seed, max_cast: 6)
   written = dance.parse(plain_text(lines, []))
-  var timing = written.timing(), passages = plain_passages(lines)
-  for (choice, factor) in slowings {
-    if passages.is_empty() { break }
-    number = Int(choice) % passages.size
-    timing.slow(number, factor)
-    passages[number].2 = factor.value()
+  spans = written.passages()
+  var timing = Timing(), passages = plain_passages(lines)
+  if not passages.is_empty() {
+    chosen = slowings.map(((choice, factor)) => (Int(choice) % passages.size, factor))
+    for (number, factor) in chosen.sorted_by(slowing => slowing.0) {
+      timing.slow(spans[number], factor)
+      passages[number].2 = factor.value()
+    }
   }
 
-  expect timing.passages.map(each => (each.span.start, each.span.end, each.factor.value()))
-    == passages
+  expect spans.map(span => (span.start, span.end, timing.factor_of(span).value())) == passages
 
   slowed = written.retimed(timing)
   expect slowed.matches(dance.parse(plain_text(lines, passages)))
@@ -151,7 +152,8 @@ test "passages, new times and blame agree with the model" (
 
   starts = passages.map(passage => plain_time(passage.0, passages))
   for time in 0..=slowed.frames {
-    expect timing.passage_before(time) == starts.find_last_where(start => start < time)
+    expect timing.passage_before(spans, time)
+      == starts.find_last_where(start => start < time).map(number => spans[number])
   }
 }
 

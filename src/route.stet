@@ -29,32 +29,83 @@ data Leg { from: Point, move: Move, first_frame: Size, frames: Length }
 
 spec fn Leg.end_frame(self) -> Int { @first_frame + @frames }
 
+// A rehearsal retimes a route for every try. So the tries share its lists, and a time is only
+// worked out when it's needed.
 pub type Route {
-  figures: Frozen<List<Figure>>,        // shared by all of a rehearsal's tries
-  pub readonly cues: List<Size> = [0],  // when each figure starts, and then when the last one ends
+  figures: Frozen<List<Figure>>,
+
+  // When each figure starts, and then when the last one ends, before any slowing.
+  written_cues: Frozen<List<Size>>,
+  timing: Frozen<Timing>,
+
   pub readonly end: Point,
   written_end: Point,  // the last place that was written, which `end` can miss by a rounding error
   pub readonly frames: Size = 0,  // how long it takes to reach the end
 }
   // The figures follow each other with no gap, and fill the route's time.
-  claim @cues.size == @figures.value.size + 1
-  claim @cues[0] == 0 and @cues[@cues.size - 1] == @frames
-  claim every j in 0..@cues.size {
-    every i in 0..j { @cues[i] < @cues[j] }
+  claim @written_cues.size == @figures.size + 1
+  claim @written_cues[0] == 0 and @cue_at(0) == 0 and @cue_at(@moves()) == @frames
+  claim every j in 0..=@moves() {
+    every i in 0..j {
+      @written_cues[i] < @written_cues[j] and @cue_at(i) < @cue_at(j)
+    }
   }
+
+// When a figure starts. The number after the last figure's gives the route's end.
+pub spec fn Route.cue_at(self, number: Int) -> Int {
+  require 0 <= number <= @moves()
+
+  @timing.moved(@written_cues[number])
+}
+
+fn Route.cue(self, number: Size) -> Size {
+  require number <= @moves()
+
+  claim result == @cue_at(number)
+
+  @timing.move(@written_cues[number])
+}
+
+// Returns how many cues have come by a frame, including one that's at it.
+fn Route.cues_until(self, frame: Size) -> Size {
+  claim 1 <= result <= @moves() + 1
+  claim every number in 0..=@moves() { (number < result) == (@cue_at(number) <= frame) }
+
+  // This is partition_point, whose proof can't follow a test that may panic.
+  var passed: Size = 1, ahead = @moves() + 1
+  while passed < ahead {
+    invariant 1 <= passed <= ahead <= @moves() + 1 and @cue_at(passed - 1) <= frame
+    invariant ahead > @moves() or frame < @cue_at(ahead)
+
+    middle = (passed + ahead) / 2
+    if @cue(middle) <= frame { passed = middle + 1 } else { ahead = middle }
+  }
+
+  passed
+}
+
+pub fn Route.moves(self) -> Size { @figures.size }
 
 pub fn Route.new(start: Point) -> Route {
   if not is_on_stage(start) { fail Refusal.off_stage }
-  Route { figures: Frozen.of(List<Figure>()), end: start, written_end: start }
+  Route {
+    figures: Frozen.of(List<Figure>()),
+    written_cues: Frozen.of(List<Size>.filled(1, 0)),
+    timing: Frozen.of(Timing()),
+    end: start,
+    written_end: start,
+  }
 }
 
 pub fn Route.add(edit self, move: Move, frames: Length) {
+  require @timing.passages.is_empty()
+
   if not move.stays_on_stage(@end) { fail Refusal.off_stage }
   total = Size.of(@frames + frames) else fail Refusal.too_long
 
   figure = Figure { from: @end, move, goes_nowhere: move.goes_nowhere(@written_end) }
   @figures.edit_value(figures => figures.push(figure))
-  @cues.push(total)
+  @written_cues.edit_value(cues => cues.push(total))
   @end = move.mark(@end, 1.0)
   @frames = total
   match move {
@@ -67,7 +118,7 @@ pub fn Route.add(edit self, move: Move, frames: Length) {
 pub fn Route.moving_spans(self) -> List<Span> {
   var spans = List<Span>()
   for i, figure in @figures.value {
-    if figure.move is not :hold { spans.push(Span { start: @cues[i], end: @cues[i + 1] }) }
+    if figure.move is not :hold { spans.push(Span { start: @cue(i), end: @cue(i + 1) }) }
   }
 
   spans
@@ -75,13 +126,13 @@ pub fn Route.moving_spans(self) -> List<Span> {
 
 // Moves are counted from 0, holds included.
 pub fn Route.length_of(self, move: Size) -> Length {
-  require move + 1 < @cues.size
+  require move < @moves()
 
-  @cues[move + 1] - @cues[move]
+  @cue(move + 1) - @cue(move)
 }
 
-pub fn Route.moves_begun_before(self, frame: Size) -> Size {
-  @cues[..@cues.size - 1].partition_point(start => start < frame)
+pub fn Route.moves_begun_before(self, frame: Length) -> Size {
+  min(@cues_until(frame - 1), @moves())
 }
 
 // Whether the mark stays put during a frame, counting from 1. This goes by the moves and not by the
@@ -90,28 +141,38 @@ pub fn Route.is_still_in(self, frame: Length) -> Bool {
   frame > @frames or @figures.value[@moves_begun_before(frame) - 1].goes_nowhere
 }
 
-// Whether two routes differ in nothing but their times.
+// Whether two routes differ in nothing but how they're slowed.
 pub spec fn Route.has_moves_of(self, other: Route) -> Bool {
-  identical(@figures.value, other.figures.value) and identical(@end, other.end)
+  identical(@figures.value, other.figures.value)
+    and identical(@end, other.end)
+    and @written_cues.value == other.written_cues.value
+}
+
+// Whether two routes have the same moves at the same times, whether or not they were written so.
+pub fn Route.matches(self, other: Route) -> Bool {
+  @figures == other.figures
+    and @end == other.end
+    and every number in 0..=@moves() { @cue(number) == other.cue(number) }
 }
 
 // Returns the same moves, with each start and end where the timing puts it.
-pub fn Route.retimed(self, timing: Timing) -> Route {
+pub fn Route.retimed(self, timing: Frozen<Timing>) -> Route {
+  require @timing.passages.is_empty()
+
   claim if succeeds { result.has_moves_of(self) }
   claim if succeeds {
-    every i, cue in @cues { result.cues[i] == timing.moved(cue) }
+    every number in 0..=@moves() { result.cue_at(number) == timing.moved(@cue_at(number)) }
   }
 
   prove every a: Int, b: Int {
     if a < b { timing.moved(a) < timing.moved(b) }
   } by {
-    keeps_apart(timing, a, b)
+    keeps_apart(timing.value, a, b)
   }
 
-  proof keeps_apart(timing, 0, 0)
-  moved = timing.move_all(@cues)
-  frames = Size.of(moved[moved.size - 1]) else fail Refusal.too_long
-  Route { ..self, cues: moved.map(cue => Size(cue)), frames }
+  proof keeps_apart(timing.value, 0, 0)
+  frames = Size.of(timing.move(@frames)) else fail Refusal.too_long
+  Route { ..self, timing, frames }
 }
 
 // Whether a route with the same moves is sure to have the same marks, up to and including a frame.
@@ -122,21 +183,22 @@ pub fn Route.agrees_until(self, other: Route, frame: Size) -> Bool {
     every time in 0..=frame { identical(@mark_at(time), other.mark_at(time)) }
   }
 
-  passed = @cues.partition_point(cue => cue <= frame)
-  @cues[..passed] == other.cues[..passed] and @agrees_in_move(other, passed - 1, frame)
+  move = @cues_until(frame) - 1
+  @timing.agrees_until(other.timing.value, @written_cues[move])
+    and @agrees_in_move(other, move, frame)
 }
 
 // A move that starts at the same time in both routes may have another length, so long as that
 // hasn't shown by this frame. The wait after the last move counts as one more.
 fn Route.agrees_in_move(self, other: Route, move: Size, frame: Size) -> Bool {
-  require move < @cues.size, other.cues.size == @cues.size
+  require move <= @moves(), other.moves() == @moves()
 
-  if move + 1 == @cues.size or @cues[move + 1] == other.cues[move + 1] { return true }
-  if other.cues[move + 1] <= frame { return false }
+  if move == @moves() or @cue(move + 1) == other.cue(move + 1) { return true }
+  if other.cue(move + 1) <= frame { return false }
   if @figures.value[move].move is :hold { return true }
 
   // A move has made no progress as it starts, but the prover doesn't know that 0 / n is always 0.
-  @cues[move] == frame
+  @cue(move) == frame
     and (0.0 / F64(@length_of(move))).bits() == (0.0 / F64(other.length_of(move))).bits()
 }
 
@@ -144,18 +206,12 @@ fn Route.agrees_in_move(self, other: Route, move: Size, frame: Size) -> Bool {
 pub spec fn Route.mark_at(self, frame: Int) -> Point {
   opaque
   number = range_list(0, @figures.value.size).find_where(i => @covers(i, frame)) else return @end
-  @leg(number).mark_at(frame - @cues[number])
+  Figure { from, move, .. } = @figures.value[number]
+  move.mark(from, F64(frame - @cue_at(number)) / F64(@cue_at(number + 1) - @cue_at(number)))
 }
 
 spec fn Route.covers(self, number: Int, frame: Int) -> Bool {
-  0 <= number < @cues.size - 1 and @cues[number] <= frame < @cues[number + 1]
-}
-
-fn Route.leg(self, number: Size) -> Leg {
-  require number < @figures.value.size
-
-  Figure { from, move, .. } = @figures.value[number]
-  Leg { from, move, first_frame: @cues[number], frames: @length_of(number) }
+  0 <= number < @moves() and @cue_at(number) <= frame < @cue_at(number + 1)
 }
 
 spec fn Leg.mark_at(self, elapsed: Int) -> Point { @move.mark(@from, F64(elapsed) / F64(@frames)) }
@@ -178,7 +234,9 @@ fn Route.leg_at(self, frame: Size) -> Leg {
     identical(@mark_at(at), result.mark_at(at - result.first_frame))
   }
 
-  @leg(@cues.partition_point(cue => cue <= frame) - 1)
+  number = @cues_until(frame) - 1
+  Figure { from, move, .. } = @figures.value[number]
+  Leg { from, move, first_frame: @cue(number), frames: @length_of(number) }
 }
 
 // Gives the same marks as `mark` does for `first` and the frames after it, in less time.

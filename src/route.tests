@@ -1,4 +1,5 @@
 import random
+import ./timing { Factor }
 
 fn is_at(mark: Point, x: F64, y: F64, z: F64) -> Bool { (mark - vec3(x, y, z)).length() < 1e-9 }
 
@@ -88,17 +89,21 @@ test "a run of marks is exactly those of each frame" (seed: u64, first: u8, coun
   expect marks == List.filled_by(count, i => route.mark(first + i))
 }
 
-fn paced(wait: Length, dash: Length) -> Route {
-  var route = Route(vec3(0.0, 0.0, 0.0))
-  route.add(:hold, wait)
-  route.add(:dash(vec3(20.0, 0.0, 0.0)), dash)
-  route
+// A hold and then a dash. The hold is slowed as if another dancer were moving meanwhile.
+fn paced(wait: Factor, dash: Factor) -> Route {
+  var route = Route(vec3(0.0, 0.0, 0.0)), timing = Timing()
+  route.add(:hold, 10)
+  route.add(:dash(vec3(20.0, 0.0, 0.0)), 5)
+  timing.slow(Span { start: 0, end: 10 }, wait)
+  timing.slow(Span { start: 10, end: 15 }, dash)
+  route.retimed(Frozen.of(timing))
 }
 
 test "two pacings of a route agree until a change could show" {
   frame = each(0..40)
-  expect paced(10, 5).agrees_until(paced(10, 5), frame)
-  expect paced(10, 5).agrees_until(paced(10, 8), frame) == (frame <= 10)
-  expect paced(10, 5).agrees_until(paced(20, 5), frame) == (frame < 10)
-  expect paced(20, 5).agrees_until(paced(10, 5), frame) == (frame < 10)
+  plain = paced(:as_written, :as_written)
+  expect plain.agrees_until(plain, frame)
+  expect plain.agrees_until(paced(:as_written, :half_more), frame) == (frame <= 10)
+  expect plain.agrees_until(paced(:twofold, :as_written), frame) == (frame < 10)
+  expect paced(:twofold, :as_written).agrees_until(plain, frame) == (frame < 10)
 }

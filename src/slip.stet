@@ -1,6 +1,7 @@
 // Finds the first crumb to slip in a rehearsal, and where in the dance that happened.
 import ./dance { Dance }
 import ./performance { Performance, Pose }
+import ./route { Length }
 import ./sound { Point }
 
 pub data Slip {
@@ -50,7 +51,7 @@ fn is_steady(pose: Pose, within: F64?) -> Bool {
   pose.fate is :held and if within is some(limit) { pose.miss <= limit } else { true }
 }
 
-fn Slip.new(dance: Dance, dancer: Size, frame: Size) -> Slip {
+fn Slip.new(dance: Dance, dancer: Size, frame: Length) -> Slip {
   route = dance.dancers[dancer].route
   Slip {
     dancer,

@@ -24,8 +24,8 @@ pub data Span { start: Size, end: Size } where start < end
 
 pub type Passage {
   pub readonly span: Span,  // as it was written
-  pub readonly factor: Factor = :as_written,
-  delay: Int = 0,  // all that's been added to the passages before it
+  pub readonly factor: Factor,
+  delay: Int,  // all that's been added to the passages before it
 }
 
 // Returns how late a moment comes, if it's between this passage's start and the next one's.
@@ -42,7 +42,8 @@ spec fn Passage.shift(self, time: Int) -> Int {
   (into * @factor.quarters).ceil_div(4) - into
 }
 
-pub type Timing { pub readonly passages: List<Passage> }
+// Just the passages that have been slowed, since a dance can have one for every frame.
+pub type Timing { pub readonly passages: List<Passage> = [] }
   claim every j, later in @passages {
     every i in 0..j { @passages[i].span.end <= later.span.start }
   }
@@ -102,59 +103,66 @@ proof fn shift_is_stored(timing: Timing, count: Size, begun: Size, time: Int) {
   if count > 0 { shift_is_stored(timing, count - 1, begun, time) }
 }
 
-// Joins the moves that overlap into passages, and slows none.
-pub fn Timing.new(moves: [Span]) -> Timing {
-  var passages = List<Passage>()
+// Joins the moves that overlap into passages, in time order.
+pub fn passages_of(moves: [Span]) -> List<Span> {
+  var passages = List<Span>()
   for move in moves.sorted_by(move => move.start) {
-    invariant every passage in passages { passage.delay == 0 and passage.factor == :as_written }
-
-    if passages.last() is some(last) and move.start < last.span.end {
-      span = Span { start: last.span.start, end: max(last.span.end, move.end) }
-      passages[passages.size - 1] = Passage { span }
+    if passages.last() is some(last) and move.start < last.end {
+      passages[passages.size - 1] = Span { start: last.start, end: max(last.end, move.end) }
     } else {
-      passages.push(Passage { span: move })
+      passages.push(move)
     }
   }
 
-  Timing { passages }
+  passages
 }
 
-// The factor replaces the passage's old one.
-pub fn Timing.slow(edit self, passage: Size, factor: Factor) {
-  require passage < @passages.size
+pub fn Timing.new() -> Timing { Timing {} }
 
-  claim @passages.size == old @passages.size and every i, was in old @passages {
-    @passages[i].span == was.span
-      and @passages[i].factor == if i == passage { factor } else { was.factor }
+pub fn Timing.factor_of(self, span: Span) -> Factor {
+  if @begun_before(span.end).last() is some(last) and last.span == span {
+    last.factor
+  } else {
+    :as_written
+  }
+}
+
+// Passages have to be slowed in time order. The factor replaces the passage's old one.
+pub fn Timing.slow(edit self, span: Span, factor: Factor) {
+  require if @passages.last() is some(last) { last.span == span or last.span.end <= span.start }
+
+  claim @passages.last() is some(last) and last.span == span and last.factor == factor
+  claim @passages[..@passages.size - 1] == (old @passages).filter(was => was.span != span)
+
+  if @passages.last()?.span == span { _ = @passages.pop() }
+  delay = if @passages.last() is some(last) { last.delay_at(last.span.end) } else { 0 }
+  @passages.push(Passage { span, factor, delay })
+}
+
+// Returns the slowed passages that start strictly before a moment of the written dance.
+fn Timing.begun_before(self, time: Size) -> [Passage] {
+  @passages[..@passages.partition_point(passage => passage.span.start < time)]
+}
+
+// Returns when a moment of the written dance comes in the slowed one.
+pub fn Timing.move(self, time: Size) -> Int {
+  claim result == @moved(time)
+
+  begun = @begun_before(time)
+  proof shift_is_stored(self, @passages.size, begun.size, time)
+  if begun.last() is some(last) { time + last.delay_at(time) } else { time }
+}
+
+// Whether two timings are sure to agree, up to and including a moment of the written dance.
+pub fn Timing.agrees_until(self, other: Timing, time: Size) -> Bool {
+  claim if result {
+    every earlier in 0..=time { @moved(earlier) == other.moved(earlier) }
   }
 
-  frames = @passages[passage].span.end - @passages[passage].span.start
-  added = factor.added_to(frames) - @passages[passage].factor.added_to(frames)
-  @passages[passage].factor = factor
-  for edit later in @passages[passage + 1..] { later.delay += added }
+  @begun_before(time) == other.begun_before(time)
 }
 
-// Returns when these moments of the written dance come in the slowed one.
-pub fn Timing.move_all(self, times: [Size]) -> List<Int> {
-  require times.is_sorted()
-
-  claim result.size == times.size and every i, time in times { result[i] == @moved(time) }
-
-  var moved = List<Int>(), begun: Size = 0
-  for at, time in times {
-    invariant moved.size == at and every i in 0..at { moved[i] == @moved(times[i]) }
-    invariant begun == 0
-      or (at > 0 and begun <= @passages.size and @passages[begun - 1].span.start < times[at - 1])
-
-    while begun < @passages.size and @passages[begun].span.start < time { begun += 1 }
-    proof shift_is_stored(self, @passages.size, begun, time)
-    moved.push(if begun == 0 { time } else { time + @passages[begun - 1].delay_at(time) })
-  }
-
-  moved
-}
-
-// Finds the last passage that starts strictly before a moment of the slowed dance.
-pub fn Timing.passage_before(self, time: Size) -> Size? {
-  Size.of(@passages.partition_point(passage => passage.span.start + passage.delay < time) - 1)
+// Finds the last of a dance's passages that starts strictly before a moment of the slowed dance.
+pub fn Timing.passage_before(self, passages: [Span], time: Size) -> Span? {
+  passages[..passages.partition_point(passage => @move(passage.start) < time)].last()
 }
