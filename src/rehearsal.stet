@@ -72,7 +72,7 @@ spec fn Stage.is_steady(self, within: F64?) -> Bool {
 }
 
 // Each try wastes a batch or two, so they're shorter than in a live run.
-const max_batch_frames = 64
+const max_batch_frames = 32
 
 // Moves the checkpoint along, to the batch in which the latest passage started.
 fn Stage.fly_until_slip(

@@ -95,7 +95,7 @@ fn random_lines(seed: u64, max_cast: Int = 2) -> List<Line> {
     var time: Size = 0
     for _ in 0..2 + rng.below(4) {
       (words, longest): (Text, Int) = match rng.below(4) {
-        0 => ("hold", 2 * max_batch_frames)
+        0 => ("hold", 4 * max_batch_frames)
         1 => ("glide to {rng.below(8)} {y} {rng.below(5)} in", 20)
         2 => ("dash to {rng.below(8)} {y} {rng.below(5)} in", 30)
         else => ("circle {rng.below(15)} around 0 0 in", 20)
