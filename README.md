@@ -178,6 +178,9 @@ Three jobs that they all rely on are only tested:
 
 Proved:
 - **Phases.** Every frame that's played or saved has 512 phases, and each is one of the 32 steps.
+- **Pauses.** In `perform`, a frame in which every dancer is holding, has finished or is going nowhere
+  has the phases of the frame before it. Which moves go nowhere is only tested. So is that a pause
+  changes no later phases, and that `rehearse` does the same.
 - **The field.** The pressure and the force are, to the last bit, a direct sum in F32 of every
   transducer's wave at its rounded phase. That sum shares the code's constants and series, so the
   tolerances above are only tested.

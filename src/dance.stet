@@ -81,7 +81,14 @@ pub fn Dance.marks(self, frame: Size) -> List<Point> {
 
 // Whether a frame, counting from 1, is part of a pause. The first never is.
 pub fn Dance.pauses_in(self, frame: Size) -> Bool {
+  claim result == (frame > 1 and not @travels_in(frame))
+
   frame > 1 and @dancers.all(dancer => dancer.route.is_still_in(frame))
+}
+
+pub spec fn Dance.travels_in(self, frame: Int) -> Bool {
+  opaque
+  any dancer in @dancers { dancer.route.travels_in(frame) }
 }
 
 // What can be wrong with a list of dancers' names.

@@ -10,7 +10,7 @@ import ./performance { Performance }
 import ./recording { Damage, Reader, Writer }
 import ./rehearsal { Unmendable }
 import ./report
-import ./solver { Solver }
+import ./solver { Solver, rest_in_pauses, rests_join }
 
 // Flies crumbs in a simulated ultrasound array, and reports any that fall.
 type Command =
@@ -112,6 +112,11 @@ fn play_live(
     result == recording.file_of(performance.dance.source, performance.dance_phases())
   }
 
+  // While no mark moves, the phases don't change.
+  claim if succeeds {
+    rest_in_pauses(performance.dance_phases(), performance.dance.value, 0, none)
+  }
+
   // What's handed on to be played is what's saved: the same phases, once each.
   claim before play_and_solve(_, played, _, _, _, _) {
     last Writer.add_frames(_, saved, _) returned _ and saved == played
@@ -125,7 +130,16 @@ fn play_live(
   solver.solve_batch(performance.dance.value, 0, performance.batch_after(0), edit frames)
   while performance.is_dancing() {
     invariant writer.has_written(performance.dance.source, performance.phases)
+    invariant rest_in_pauses(performance.phases, performance.dance.value, 0, none)
+    invariant rest_in_pauses(
+      frames,
+      performance.dance.value,
+      performance.frames_played,
+      performance.phases.last(),
+    )
+    invariant frames.is_empty() or solver.last_phases == frames.last()
 
+    proof rests_join(performance.dance.value, performance.phases, frames)
     writer.add_frames(frames, save)
     play_and_solve(edit performance, frames, is_traced, edit rows, edit solver, edit next_frames)
     add_trace(rows)
@@ -148,6 +162,13 @@ fn play_and_solve(
   claim performance.frames_played == old performance.frames_played + frames.size
   claim performance.phases == old performance.phases + frames
   claim identical(performance.dance, old performance.dance)
+  claim next_frames.is_empty() or solver.last_phases == next_frames.last()
+  claim rest_in_pauses(
+    next_frames,
+    performance.dance.value,
+    performance.frames_played,
+    old solver.last_phases,
+  )
 
   (choreography, solved) = (performance.dance, performance.frames_played + frames.size)
   count = performance.batch_after(solved)

@@ -138,7 +138,14 @@ pub fn Route.moves_begun_before(self, frame: Length) -> Size {
 // Whether the mark stays put during a frame, counting from 1. This goes by the moves and not by the
 // marks, since rounding can nudge a mark that's still, or hide the start of a very slow glide.
 pub fn Route.is_still_in(self, frame: Length) -> Bool {
+  claim result != @travels_in(frame)
+
   frame > @frames or @figures.value[@moves_begun_before(frame) - 1].goes_nowhere
+}
+
+pub spec fn Route.travels_in(self, frame: Int) -> Bool {
+  opaque
+  any number, figure in @figures.value { @covers(number, frame - 1) and not figure.goes_nowhere }
 }
 
 // Whether two routes differ in nothing but how they're slowed.

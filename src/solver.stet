@@ -117,6 +117,7 @@ pub fn Solver.solve(edit self, marks: [Point]) -> Phases {
 
   // However many iterations there are, each board's propagation terms are worked out only once.
   claim sound.aim.calls.size <= 2
+  claim @last_phases == result
 
   is_first = @last_phases is none
 
@@ -167,11 +168,17 @@ pub fn Solver.solve_batch(
   count: Size,
   edit frames: List<Phases>,
 ) {
+  claim frames.size == count and @last_phases == (frames.last() else old @last_phases)
+  claim rest_in_pauses(frames, dance, solved, old @last_phases)
+
   frames.clear()
   frames.reserve(count)
   var runs = List.filled(dance.dancers.size, [Point.zero(); run_frames])
   var marks = List.filled(dance.dancers.size, Point.zero())
   for n in 0..count {
+    invariant frames.size == n and @last_phases == (frames.last() else old @last_phases)
+    invariant rest_in_pauses(frames, dance, solved, old @last_phases)
+
     for i, edit run in runs {
       if n % run_frames == 0 { dance.dancers[i].route.fill_marks(solved + n + 1, edit run) }
       marks[i] = run[n % run_frames]
@@ -186,6 +193,24 @@ pub fn Solver.solve_batch(
       }
     )
   }
+}
+
+// Whether the phases only change in frames in which a mark moves. These frames follow the dance's
+// first `earlier`, and `last` is the last of those.
+pub spec fn rest_in_pauses(frames: [Phases], dance: Dance, earlier: Int, last: Phases?) -> Bool {
+  opaque
+  every n, phases in frames {
+    earlier + n == 0
+      or dance.travels_in(earlier + n + 1)
+      or if n == 0 { last == phases } else { frames[n - 1] == phases }
+  }
+}
+
+pub proof fn rests_join(dance: Dance, first: [Phases], second: [Phases]) {
+  require rest_in_pauses(first, dance, 0, none),
+    rest_in_pauses(second, dance, first.size, first.last())
+
+  claim rest_in_pauses(first + second, dance, 0, none)
 }
 
 // Marks are worked out this many frames ahead.
