@@ -1,3 +1,4 @@
+import random
 import ./original
 import ./solver { Solver }
 
@@ -23,6 +24,27 @@ test "a gentle move keeps its crumb, and the same move as a lurch drops it" {
   // The trap moves 5 mm in each frame, and a crumb needs at least 150 ms to fall 110 mm.
   expect fates_of("dancer A at 0 0 0\nhold 10ms\ndash to 60 0 0 in 12ms\nhold 300ms")
     is [:fell(11, 160..=220)]
+}
+
+// Half of the coordinates are at the edge of the stage, where traps are weakest.
+fn somewhere(edit rng: random.Rng) -> Text {
+  [80, 80, 100]
+    .map(
+      edge => "{if rng.below(2) == 0 { edge * (2 * rng.below(2) - 1) } else { rng.below(2 * edge + 1) - edge }}"
+    )
+    .join(" ")
+}
+
+test "a gentle solo stays up, anywhere on the stage" {
+  set_time_limit(120s)
+  var rng = random.new(u64(each(0..24)))
+  solo = """
+    dancer A at {somewhere(edit rng)}
+      hold {1 + rng.below(300)}ms
+      glide to {somewhere(edit rng)} in 1s
+    """
+
+  expect fates_of(solo) == [:held]
 }
 
 test "one dancer's lurch doesn't drop the other" {

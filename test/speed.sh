@@ -54,6 +54,11 @@ grep -qF 'of 2 crumbs held through 120,000 frames' answer
 cmp answer report
 cmp phases pair.phases
 
+# README.md's example of a gentle cast that keeps far apart, and still loses a crumb.
+printf 'dancer %s at %s -50\ncircle 360 around 0 0 in 10s\n' A '50 0' B '0 50' C '-50 0' D '0 -50' > ring.dance
+./crumbs perform ring.dance > report || [ $? -eq 1 ]
+grep -q '^C  strayed  left its trap at 5.727 s' report
+
 # A thousand crumbs share one trap, and both counts of them have a comma.
 awk 'BEGIN { for (i = 0; i < 1000; i++) print "dancer d" i " at 0 0 0\nhold 2ms" }' > crowd.dance
 ./crumbs perform crowd.dance > report
