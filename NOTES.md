@@ -10,8 +10,8 @@ None.
 4. A replay gives the same report, trace and exit code as the live run, and a damaged recording is
    refused. A recording that's refused gives no report, and sends no byte of trace anywhere.
 5. Every crumb that falls is reported, with the time that it fell, and no other is said to have.
-6. A gentle dance for five dancers or fewer stays up while its marks stay more than 40 mm apart, and
-   a sharp enough lurch leaves a crumb behind.
+6. A gentle solo stays up, and a sharp enough lurch leaves a crumb behind. Nothing is promised of a
+   cast of two or more, which has to be performed to be sure.
 7. A few thousand frames with half a dozen crumbs take seconds at most.
 8. A crumb is only said to have held if it was in its trap after every frame of the dance and of the
    second that follows.

@@ -54,9 +54,38 @@ A *pause* is a run of frames in which no mark moves. The array keeps sending the
 before it, and those that follow are what they'd be if the pause were cut out. The dance's first frame
 is never part of a pause, and nor is one in which any mark moves, however little.
 
-A gentle dance is only promised to stay up with **five dancers or fewer**, and while its marks stay
-**more than 40 mm apart**. Closer marks are allowed, but can spoil each other's traps, and now and
-then shake out a bystander.
+## What stays up
+
+Only **a gentle solo** is promised to stay up: one dancer who holds, or who glides and circles without
+hurry. A second is enough to glide right across the stage.
+
+**Any cast of two or more has to be performed to be sure,** however slow or far apart its dancers are,
+since each trap's sound disturbs the others. Four who start at `50 0 -50`, `0 50 -50`, `-50 0 -50` and
+`0 -50 -50`, and each `circle 360 around 0 0 in 10s`, stay 71 mm apart, but the third strays at 5.727 s.
+
+slow/losses.sh measures these dances, in which no two marks come within 40 mm. Poses and glides last
+3 s, and a ring turns once in 10 s. The *corners* are where x and y are both 70 to 80 mm from the center.
+
+| Dances | Dancers | Those that lost a crumb |
+|-|-|-|
+| Solos, still or gliding, two thirds of them in the corners | one | none of 3,000 |
+| Still poses on a 20 mm grid, all over the stage | two to five | 1 of 1,000 |
+| Still poses in the corners | two to five | 4 of 1,000 |
+| Turning rings, with a radius up to 70 mm | two to five | 3 of 777 |
+| Turning rings, with a radius of 75 or 80 mm | two to five | 7 of 168 |
+| Glides on a grid, with x, y and z by 45 mm, and x and y within 45 | two to five | none of 2,000 |
+| Glides on a grid, with x and y by 60 mm, and z by 45 | two or three | 1 of 1,000 |
+| The same | four or five | 20 of 1,000 |
+
+**Losses are likeliest toward the stage's corners and sides,** and with four dancers or more.
+- The still poses all lost their crumb in the corners or at a side, where it strayed in the first
+  0.13 s.
+- Eight of the ten rings had four dancers, and the other two were pairs at the very edge.
+- Of the 21 crumbs that were lost in glides, 18 were over 50 mm out in both x and y, and 15 were within
+  15 mm of z = 0.
+
+Closer marks and larger casts lose more. These tables are for marks that were scattered at random, which
+lose fewer crumbs than the regular figures above.
 
 | Closest that two marks come | Random slow glides that lost a crumb |
 |-|-|
@@ -65,9 +94,7 @@ then shake out a bystander.
 | 15 to 20 mm | about 4% |
 | 20 to 40 mm | under 1% |
 
-A larger cast is allowed too, but can lose a crumb even beyond 40 mm.
-
-| Dancers | Of 2,000 random dances of 3 s glides, those that lost a crumb |
+| Dancers, over 40 mm apart | Of 2,000 random dances of 3 s glides, those that lost a crumb |
 |-|-|
 | four or five | none |
 | six | 4 |
@@ -232,8 +259,7 @@ Tested:
   the trap's strongest force, or under 6% next to a board.
 - Choreography is read as it's described above, and mistakes in it are refused.
 - Rounding picks the nearest step, the solver makes traps, and a few gentle dances stay up while
-  lurches don't. The limits of 40 mm and five dancers were measured by hand, on random dances.
-  REVIEWS.md has dances within those limits that lose crumbs.
+  lurches don't. So do gentle solos that are drawn from all over the stage.
 - The solver, the field and the flight agree to the last bit with the simpler code that they
   replaced, which is in src/original.tests. The sample dances' phases have fixed checksums, and so do
   their traces up to each dance's end.
@@ -247,5 +273,6 @@ Tested:
 - Rehearsing the show of test/leaps.awk takes at most five times the processor time of performing it.
 
 `PROGRAM=tmp/crumbs slow/speed.sh` flies a twenty-minute dance and a crowd of 400.
+slow/losses.sh measures which gentle dances lose crumbs.
 slow/show.sh times the two-minute show, and checks its output.
 slow/rehearsal.sh times rehearsals by the clock, with up to 800,000 lines.
