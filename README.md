@@ -188,10 +188,19 @@ slow/show.awk prints a two-minute show for eight crumbs. On four otherwise idle 
 Over half of that memory is the program's own code. Each frame is solved from the one before, so
 more cores wouldn't make this show faster.
 
-A rehearsal resumes each try from just before the blamed passage. test/leaps.awk prints a two-minute
-show for eight crumbs with twenty short passages to slow. Rehearsing it takes about 1.5 times as long
-as performing it, or 3.5 times if it has a line for nearly every frame. A slip that comes long after
-its passage starts costs more, since each try flies that stretch again.
+A rehearsal resumes each try from just before the blamed passage, and a try costs no more in a show
+with more lines. But a slip that comes long after its passage starts does cost more, since each try
+flies that stretch again. slow/rehearsal.sh gave these times, on four cores:
+
+| Show | Passages to slow | Lines | `perform` | `rehearse` |
+|-|-|-|-|-|
+| Two minutes, for eight crumbs | 20 | 508 | 1.4 s | 2.2 s |
+| The same | 20 | 800,348 | 2.0 s | 3.2 s |
+| 2.6 minutes, for five | 125 | 563,255 | 1.5 s | 3.6 s |
+| 5 minutes, for five | 250 | 1,126,505 | 2.5 s | 6.7 s |
+| 20 minutes, for five | 1,000 | 456,005 | 8.3 s | 24 s |
+
+On one core, the last takes 4.5 times as long to rehearse as to perform.
 
 ## What's proved, and what's tested
 
@@ -230,6 +239,9 @@ Proved:
   recording with the right checksum. That assumes the file doesn't change meanwhile. Each crumb ends
   in the same place as in the live run, with the same fate. That a good recording is accepted is only
   tested, and damage that leaves a valid recording can't be noticed.
+- **Refusing.** A recording that's refused gets no report. If the trace's place is found to be a stream,
+  no row is made until the whole recording has been accepted. Telling a stream from a file, holding
+  back the header and throwing away an unfinished file are only tested.
 - **Only some dancers.** A list of names is only accepted if each is a dancer's, and naming every
   dancer leaves the dance just as it was. The proof about replaying covers these performances too.
   That just the right dancers are deleted is only tested.
@@ -265,14 +277,18 @@ Tested:
   their traces up to each dance's end.
 - A replay gives the same report and trace, byte for byte.
 - `--only` gives the same report, trace and exit code as deleting the other dancers.
-- Recordings that are cut short or have a bit flipped are refused.
+- Recordings that are cut short or have a bit flipped are refused. No byte of their trace reaches a file,
+  a pipe or a descriptor, whether they come from a file or a pipe (test/refusals.sh).
+- On drawn dances, the phases are those of the same dance with its pauses cut out, each held through
+  the pause that follows it. A recording whose phases change in a pause replays as it always did.
 - The input, the outputs and the report don't overwrite each other, through links or `/dev/stdout`.
 - Six crumbs for 6,000 frames take under 3 s of processor time, live or in a replay (test/speed.sh).
 - A rehearsal agrees to the last bit with a plain model that flies every try from the start, and
   `perform` gives the written dance the same report.
 - Rehearsing the show of test/leaps.awk takes at most five times the processor time of performing it.
+  Many lines, passages or comments don't multiply the time that many tries take.
 
 `PROGRAM=tmp/crumbs slow/speed.sh` flies a twenty-minute dance and a crowd of 400.
 slow/losses.sh measures which gentle dances lose crumbs.
 slow/show.sh times the two-minute show, and checks its output.
-slow/rehearsal.sh times rehearsals by the clock, with up to 800,000 lines.
+slow/rehearsal.sh times rehearsals by the clock, with up to 1,100,000 lines.

@@ -1,5 +1,8 @@
 # Reviews
 
+The ticket "Keep still dancers up, and mend four more faults" settled all the bugs and questions below.
+README.md and NOTES.md say what holds now.
+
 ## 2027-01-07, second review, of 6f282fa
 
 The first review is below, and its bug and its three questions are still open.
