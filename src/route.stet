@@ -74,6 +74,7 @@ fn Route.cues_until(self, frame: Size) -> Size {
   // This is partition_point, whose proof can't follow a test that may panic.
   var passed: Size = 1, ahead = @moves() + 1
   while passed < ahead {
+    // The cues before `passed` have come, and those from `ahead` on haven't.
     invariant 1 <= passed <= ahead <= @moves() + 1 and @cue_at(passed - 1) <= frame
     invariant ahead > @moves() or frame < @cue_at(ahead)
 

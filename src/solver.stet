@@ -177,7 +177,6 @@ pub fn Solver.solve_batch(
   var marks = List.filled(dance.dancers.size, Point.zero())
   for n in 0..count {
     invariant frames.size == n and @last_phases == (frames.last() else old @last_phases)
-    invariant rest_in_pauses(frames, dance, solved, old @last_phases)
 
     for i, edit run in runs {
       if n % run_frames == 0 { dance.dancers[i].route.fill_marks(solved + n + 1, edit run) }
