@@ -26,6 +26,30 @@ fn with_tool(scene: fn()) {
   scenarios.run(main, autostart: false, files: files, scene)
 }
 
+fn bytes_of(name: Str) -> List<u8> { read_file_bytes(name) else panic("{name} is missing") }
+
+// A run that prints just these lines.
+fn answer(exit_code: u8, lines: [Str]) -> CommandResult {
+  CommandResult { exit_code, stdout: lines.join("\n") + "\n" }
+}
+
+// A run that prints just this message.
+fn complaint(exit_code: u8, message: Str) -> CommandResult {
+  CommandResult { exit_code, stderr: "crumbs: {message}\n" }
+}
+
+// Checks the report and the exit code, and that a replay has the same ones and the same trace.
+fn expect_performance(source: Str, options: Str, exit_code: u8, lines: [Str]) {
+  expected = answer(exit_code, lines)
+  with_tool(() => {
+    write_file("dance", source)
+    expect run_command("perform dance {options} --save show --trace live.csv") == expected
+    expect read_file("dance") == source
+    expect run_command("replay show --trace again.csv") == expected
+    expect bytes_of("again.csv") == bytes_of("live.csv")
+  })
+}
+
 test "a dance that stays up exits with 0" with scenarios {
   with_tool(() => {
     expect run_command("perform calm") == CommandResult {
@@ -61,25 +85,17 @@ test "a dash that ends the dance drops its crumb" with scenarios {
   })
 }
 
-// Checks that a command exits with 0, and prints just these lines.
-fn expect_held(command: Str, choreography: Str, lines: [Str]) {
-  with_tool(() => {
-    write_file("still", choreography)
-    expect run_command("{command} still") == CommandResult { stdout: lines.join("\n") + "\n" }
-  })
-}
-
 test "a still pair holds, far apart" with scenarios {
-  expect_held("perform", "dancer A at 80 0 60\ndancer B at -80 0 60\nhold 3s", [
+  expect_performance("dancer A at 80 0 60\ndancer B at -80 0 60\nhold 3s", "", 0, [
     "A  held  within 0.8 mm of its mark",
     "B  held  within 0.7 mm of its mark",
     "2 of 2 crumbs held through 3,000 frames (3.000 s) and 1 s after.",
   ])
 }
 
-test "so does a still column" with scenarios {
+test "a still column holds" with scenarios {
   column = "dancer A at 0 0 -85\ndancer B at 0 0 -35\ndancer C at 0 0 15\nhold 2s"
-  expect_held("perform", column, [
+  expect_performance(column, "", 0, [
     "A  held  within 0.1 mm of its mark",
     "B  held  within 0.0 mm of its mark",
     "C  held  within 0.0 mm of its mark",
@@ -87,7 +103,7 @@ test "so does a still column" with scenarios {
   ])
 }
 
-test "so does a square that's still for a long time" with scenarios {
+test "a square holds while it's still for a long time" with scenarios {
   set_time_limit(480s)
   square = """
     dancer A at 75 75 -30
@@ -97,16 +113,20 @@ test "so does a square that's still for a long time" with scenarios {
     dancer D at 75 -75 -30
     """
 
-  expect_held("perform", square, [
-    "A  held  within 0.6 mm of its mark",
-    "B  held  within 0.7 mm of its mark",
-    "C  held  within 1.7 mm of its mark",
-    "D  held  within 0.4 mm of its mark",
-    "4 of 4 crumbs held through 20,000 frames (20.000 s) and 1 s after.",
-  ])
+  // This dance is too long to be worth replaying and tracing too.
+  with_tool(() => {
+    write_file("square", square)
+    expect run_command("perform square") == answer(0, [
+      "A  held  within 0.6 mm of its mark",
+      "B  held  within 0.7 mm of its mark",
+      "C  held  within 1.7 mm of its mark",
+      "D  held  within 0.4 mm of its mark",
+      "4 of 4 crumbs held through 20,000 frames (20.000 s) and 1 s after.",
+    ])
+  })
 }
 
-test "so does a pose that follows a move" with scenarios {
+test "a pose that follows a move holds" with scenarios {
   pose = """
     dancer A at 60 0 60
       glide to 80 0 60 in 500ms
@@ -115,14 +135,14 @@ test "so does a pose that follows a move" with scenarios {
       glide to -80 0 60 in 500ms
     """
 
-  expect_held("perform", pose, [
+  expect_performance(pose, "", 0, [
     "A  held  within 0.6 mm of its mark",
     "B  held  within 0.4 mm of its mark",
     "2 of 2 crumbs held through 3,500 frames (3.500 s) and 1 s after.",
   ])
 }
 
-test "so does a still cast in a rehearsal" with scenarios {
+test "a still cast holds in a rehearsal" with scenarios {
   five = """
     dancer A at 0 0 -52
       hold 1s
@@ -132,7 +152,7 @@ test "so does a still cast in a rehearsal" with scenarios {
     dancer E at 0 0 -93
     """
 
-  expect_held("rehearse", five, [
+  expect_rehearsal(five, "", 0, [
     "A  held  within 0.1 mm of its mark",
     "B  held  within 0.7 mm of its mark",
     "C  held  within 2.1 mm of its mark",
@@ -144,25 +164,17 @@ test "so does a still cast in a rehearsal" with scenarios {
 
 test "a dance that can't be read exits with 2" with scenarios {
   with_tool(() => {
-    expect run_command("perform x")
-      == CommandResult { exit_code: 2, stderr: "crumbs: x: no such file or folder\n" }
-    expect run_command("perform typo") == CommandResult {
-      exit_code: 2,
-      stderr: "crumbs: typo: line 2: expected: dancer NAME at X Y Z\n",
-    }
+    expect run_command("perform x") == complaint(2, "x: no such file or folder")
+    expect run_command("perform typo")
+      == complaint(2, "typo: line 2: expected: dancer NAME at X Y Z")
 
     write_file("empty", "")
-    expect run_command("perform empty") == CommandResult {
-      exit_code: 2,
-      stderr: "crumbs: empty: a dance needs a dancer with a move\n",
-    }
+    expect run_command("perform empty") == complaint(2, "empty: a dance needs a dancer with a move")
 
     expect run_command("").exit_code == 2
     expect run_command("--help").stdout.contains("perform")
   })
 }
-
-fn bytes_of(name: Str) -> List<u8> { read_file_bytes(name) else panic("{name} is missing") }
 
 test "a replay gives the same report, without the dance's file" with scenarios {
   with_tool(() => {
@@ -173,47 +185,36 @@ test "a replay gives the same report, without the dance's file" with scenarios {
   })
 }
 
-// Checks the report and the exit code, and that a replay has the same ones and the same trace.
-fn expect_ending(choreography: Str, exit_code: u8, lines: [Str]) {
-  expected = CommandResult { exit_code, stdout: lines.join("\n") + "\n" }
-  with_tool(() => {
-    write_file("finale", choreography)
-    expect run_command("perform finale --save show --trace live.csv") == expected
-    expect run_command("replay show --trace again.csv") == expected
-    expect bytes_of("again.csv") == bytes_of("live.csv")
-  })
-}
-
 test "a crumb that's in the air as the dance ends is followed to the floor" with scenarios {
-  expect_ending("dancer Hasty at -30 0 0\nhold 100ms\ndash to 30 0 0 in 50ms", 1, [
+  expect_performance("dancer Hasty at -30 0 0\nhold 100ms\ndash to 30 0 0 in 50ms", "", 1, [
     "Hasty  fell  left its trap at 0.105 s and hit the floor at 0.390 s",
     "0 of 1 crumb held through 150 frames (0.150 s) and 1 s after.",
   ])
 }
 
 test "a crumb that's still in the air a second later has strayed" with scenarios {
-  expect_ending("dancer Dozy at 0 0 0\nhold 100ms\ndash to 0 0 4 in 1ms", 1, [
+  expect_performance("dancer Dozy at 0 0 0\nhold 100ms\ndash to 0 0 4 in 1ms", "", 1, [
     "Dozy  strayed  left its trap at 0.101 s and ended in the air, 4.6 mm from its mark",
     "0 of 1 crumb held through 101 frames (0.101 s) and 1 s after.",
   ])
 }
 
 test "a gentle ending holds" with scenarios {
-  expect_ending("dancer Grace at -30 0 0\nglide to 30 0 10 in 1s", 0, [
+  expect_performance("dancer Grace at -30 0 0\nglide to 30 0 10 in 1s", "", 0, [
     "Grace  held  within 0.2 mm of its mark",
     "1 of 1 crumb held through 1,000 frames (1.000 s) and 1 s after.",
   ])
 }
 
 test "a dance of one frame gets its second too" with scenarios {
-  expect_ending("dancer Still at 0 0 0\nhold 1ms", 0, [
+  expect_performance("dancer Still at 0 0 0\nhold 1ms", "", 0, [
     "Still  held  within 0.0 mm of its mark",
     "1 of 1 crumb held through 1 frame (0.001 s) and 1 s after.",
   ])
 }
 
 test "a dance that ends with a hold can lose a crumb afterward" with scenarios {
-  expect_ending("dancer Al at 0 0 0\nhold 10ms\ndancer Bo at 3 0 6", 1, [
+  expect_performance("dancer Al at 0 0 0\nhold 10ms\ndancer Bo at 3 0 6", "", 1, [
     "Al  strayed  left its trap at 0.033 s and ended in the air, 2.3 mm from its mark",
     "Bo  strayed  left its trap at 0.029 s and ended in the air, 2.6 mm from its mark",
     "0 of 2 crumbs held through 10 frames (0.010 s) and 1 s after.",
@@ -223,7 +224,7 @@ test "a dance that ends with a hold can lose a crumb afterward" with scenarios {
 const close_pair = "dancer Low at 0 0 61.5\nhold 10ms\ndancer High at 0 0 78.5\nhold 10ms"
 
 test "a close pair holds through a pause, and the second after it" with scenarios {
-  expect_ending(close_pair, 0, [
+  expect_performance(close_pair, "", 0, [
     "Low   held  within 2.3 mm of its mark",
     "High  held  within 2.8 mm of its mark",
     "2 of 2 crumbs held through 10 frames (0.010 s) and 1 s after.",
@@ -267,7 +268,7 @@ test "a dance that ends with a full batch has each of its crumbs judged" with sc
       dash to -30 -40 5 in 1ms
     """
 
-  expect_ending(trio, 1, [
+  expect_performance(trio, "", 1, [
     "Grace  held     within 0.6 mm of its mark",
     "Hasty  fell     left its trap at 0.197 s and hit the floor at 0.324 s",
     "Dozy   strayed  left its trap at 0.101 s and ended in the air, 4.8 mm from its mark",
@@ -311,25 +312,20 @@ test "a damaged recording gets no report" with scenarios {
     var saved = bytes_of("show")
     saved[100] ^= 1
     write_file("show", saved)
-    expect run_command("replay show") == CommandResult {
-      exit_code: 2,
-      stderr: "crumbs: show: the recording is damaged, since its checksum is wrong\n",
-    }
+    expect run_command("replay show")
+      == complaint(2, "show: the recording is damaged, since its checksum is wrong")
 
-    expect run_command("replay calm")
-      == CommandResult { exit_code: 2, stderr: "crumbs: calm: this isn't a recording\n" }
-    expect run_command("replay x")
-      == CommandResult { exit_code: 2, stderr: "crumbs: x: no such file or folder\n" }
+    expect run_command("replay calm") == complaint(2, "calm: this isn't a recording")
+    expect run_command("replay x") == complaint(2, "x: no such file or folder")
   })
 }
 
 test "saving never overwrites the dance, and says if it fails" with scenarios {
   with_tool(() => {
-    expect run_command("perform calm --save ./calm")
-      == CommandResult { exit_code: 2, stderr: "crumbs: ./calm would overwrite calm\n" }
+    expect run_command("perform calm --save ./calm") == complaint(2, "./calm would overwrite calm")
     expect read_file("calm") == calm
     expect run_command("perform calm --save nowhere/show")
-      == CommandResult { exit_code: 3, stderr: "crumbs: nowhere/show: no such file or folder\n" }
+      == complaint(3, "nowhere/show: no such file or folder")
   })
 }
 
@@ -395,7 +391,7 @@ test "a trace can't replace the recording through a link to where it will be" wi
   with_tool(() => {
     make_link("show", "latest")
     expect run_command("perform calm --save show --trace latest")
-      == CommandResult { exit_code: 2, stderr: "crumbs: latest would overwrite show\n" }
+      == complaint(2, "latest would overwrite show")
   })
 }
 
@@ -449,7 +445,7 @@ test "a damaged recording leaves no trace" with scenarios {
   })
 }
 
-test "nor does it send one to standard output" with scenarios {
+test "a damaged recording sends no trace to standard output" with scenarios {
   damaged = concat([
     "CRUMBS",
     [0, 1, 29, 0, 0, 0, 0, 0, 0, 0],
@@ -460,10 +456,8 @@ test "nor does it send one to standard output" with scenarios {
 
   with_tool(() => {
     write_file("bad", damaged)
-    expect run_command("replay bad --trace /dev/stdout") == CommandResult {
-      exit_code: 2,
-      stderr: "crumbs: bad: the recording is damaged, since its checksum is wrong\n",
-    }
+    expect run_command("replay bad --trace /dev/stdout")
+      == complaint(2, "bad: the recording is damaged, since its checksum is wrong")
   })
 }
 
@@ -490,27 +484,15 @@ const court = """
 
   """
 
-// Checks the report and the exit code, and that a replay has the same ones and the same trace.
-fn expect_only(choreography: Str, names: Str, exit_code: u8, lines: [Str]) {
-  expected = CommandResult { exit_code, stdout: lines.join("\n") + "\n" }
-  with_tool(() => {
-    write_file("all", choreography)
-    expect run_command("perform all --only {names} --save show --trace live.csv") == expected
-    expect read_file("all") == choreography
-    expect run_command("replay show --trace again.csv") == expected
-    expect bytes_of("again.csv") == bytes_of("live.csv")
-  })
-}
-
 test "a crumb that's lost to a neighbor holds alone" with scenarios {
-  expect_only(neighbors, "Al", 0, [
+  expect_performance(neighbors, "--only Al", 0, [
     "Al  held  within 0.0 mm of its mark",
     "1 of 1 crumb held through 1,000 frames (1.000 s) and 1 s after.",
   ])
 }
 
 test "named dancers keep their order, and count once" with scenarios {
-  expect_only(neighbors, "Bo,Al,Bo", 1, [
+  expect_performance(neighbors, "--only Bo,Al,Bo", 1, [
     "Al  fell  left its trap at 0.236 s and hit the floor at 0.538 s",
     "Bo  fell  left its trap at 0.235 s and hit the floor at 0.556 s",
     "0 of 2 crumbs held through 1,000 frames (1.000 s) and 1 s after.",
@@ -518,7 +500,7 @@ test "named dancers keep their order, and count once" with scenarios {
 }
 
 test "the dance lasts until the last of the named dancers finishes" with scenarios {
-  expect_only(court, "Page,Od", 0, [
+  expect_performance(court, "--only Page,Od", 0, [
     "Od    held  within 0.4 mm of its mark",
     "Page  held  within 0.4 mm of its mark",
     "2 of 2 crumbs held through 400 frames (0.400 s) and 1 s after.",
@@ -526,7 +508,7 @@ test "the dance lasts until the last of the named dancers finishes" with scenari
 }
 
 test "a crumb that's lost to its own moves still falls" with scenarios {
-  expect_only(court, "Od,Odile", 1, [
+  expect_performance(court, "--only Od,Odile", 1, [
     "Odile  fell  left its trap at 0.104 s and hit the floor at 0.268 s",
     "Od     held  within 0.2 mm of its mark",
     "1 of 2 crumbs held through 400 frames (0.400 s) and 1 s after.",
@@ -534,7 +516,7 @@ test "a crumb that's lost to its own moves still falls" with scenarios {
 }
 
 test "a name may start with a dash" with scenarios {
-  expect_only(calm + "dancer -h at 50 0 0\nhold 1ms", "-h", 0, [
+  expect_performance(calm + "dancer -h at 50 0 0\nhold 1ms", "--only -h", 0, [
     "-h  held  within 0.1 mm of its mark",
     "1 of 1 crumb held through 1 frame (0.001 s) and 1 s after.",
   ])
@@ -557,26 +539,26 @@ test "--only gives all that deleting the others does, even if there are none" wi
   })
 }
 
-fn expect_refusal(choreography: Str, names: Str, message: Str) {
+fn expect_refusal(source: Str, names: Str, message: Str) {
   with_tool(() => {
-    write_file("all", choreography)
+    write_file("all", source)
     write_file("show", "an earlier show")
     expect run_command("perform all --only '{names}' --save show --trace only.csv")
-      == CommandResult { exit_code: 2, stderr: "crumbs: {message}\n" }
+      == complaint(2, message)
     expect read_file("show") == "an earlier show" and read_file("only.csv") is none
   })
 }
 
-test "the first name that no dancer has is refused" with scenarios {
+test "--only refuses the first name that no dancer has" with scenarios {
   names = each("Od,odette", "odette,Al", "Page,odette")
   expect_refusal(court, names, `all: no dancer is named "odette"`)
 }
 
-test "so is an empty name" with scenarios {
+test "--only refuses an empty name" with scenarios {
   expect_refusal(neighbors, each("Al,", ",Al", "Al,,Bo", ",", ""), "--only has an empty name")
 }
 
-test "so are dancers with no move among them" with scenarios {
+test "--only refuses dancers with no move among them" with scenarios {
   expect_refusal(court, "Page", "all: a dance needs a dancer with a move")
 }
 
@@ -649,12 +631,11 @@ test "a rehearsal writes a dance that performs as it said" with scenarios {
 }
 
 // Checks the answer, and that an earlier file is replaced just if the dance was mended.
-fn expect_rehearsal(choreography: Str, options: Str, exit_code: u8, lines: [Str]) {
-  expected = CommandResult { exit_code, stdout: lines.join("\n") + "\n" }
+fn expect_rehearsal(source: Str, options: Str, exit_code: u8, lines: [Str]) {
   with_tool(() => {
-    write_file("draft", choreography)
+    write_file("draft", source)
     write_file("safe", "an earlier dance")
-    expect run_command("rehearse draft --write safe {options}") == expected
+    expect run_command("rehearse draft --write safe {options}") == answer(exit_code, lines)
     expect (read_file("safe") == "an earlier dance") == (exit_code == 1)
   })
 }
@@ -699,13 +680,12 @@ test "a chain of overlapping moves is slowed as one" with scenarios {
 
 test "a passage that still slips at 8 can't be mended" with scenarios {
   set_time_limit(120s)
-  close = "dancer Al at 0 0 0\n  hold 1s\ndancer Bo at -30 0 6\n  glide to 30 0 6 in 500ms\n"
-  expect_rehearsal(close, "", 1, [
+  expect_rehearsal(neighbors, "", 1, [
     "Can't mend 0.000 s to 0.500 s: Al slipped on line 2, 10.1 mm from Bo.",
   ])
 }
 
-test "nor can a slip before any passage" with scenarios {
+test "a slip before any passage can't be mended" with scenarios {
   expect_rehearsal("dancer Al at 0 0 0\n  hold 1s\ndancer Bo at 3 0 6\n", "", 1, [
     "Can't mend the opening: Bo slipped after line 3, 6.7 mm from Al.",
   ])
@@ -713,12 +693,11 @@ test "nor can a slip before any passage" with scenarios {
 
 test "a rehearsal's bad input exits with 2, and its lost output with 3" with scenarios {
   with_tool(() => {
-    expect run_command("rehearse calm --write calm")
-      == CommandResult { exit_code: 2, stderr: "crumbs: calm would overwrite calm\n" }
+    expect run_command("rehearse calm --write calm") == complaint(2, "calm would overwrite calm")
     expect run_command("rehearse typo") == run_command("perform typo")
     expect run_command("rehearse x") == run_command("perform x")
     expect run_command("rehearse calm --write nowhere/safe")
-      == CommandResult { exit_code: 3, stderr: "crumbs: nowhere/safe: no such file or folder\n" }
+      == complaint(3, "nowhere/safe: no such file or folder")
   })
 }
 
@@ -736,7 +715,7 @@ test "a rehearsal can't replace its dance through a link" with scenarios {
   with_tool(() => {
     make_link("calm", "latest")
     expect run_command("rehearse calm --write latest")
-      == CommandResult { exit_code: 2, stderr: "crumbs: latest would overwrite calm\n" }
+      == complaint(2, "latest would overwrite calm")
   })
 }
 

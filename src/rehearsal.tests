@@ -163,7 +163,7 @@ test "a rehearsal agrees with the model to the last bit" {
   expect_as_model(random_lines(u64(seed)), if seed % 3 == 0 { 2.5 } else { none })
 }
 
-test "so does one whose passages start at or beside the end of a batch" {
+test "a rehearsal agrees with the model when passages start at or beside the end of a batch" {
   set_time_limit(120s)
   cue = max_batch_frames + each(-11, -10, -1, 0, 1)
   lines = [

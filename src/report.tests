@@ -8,12 +8,12 @@ fn expect_plain_text(length: F64) {
 
 test "any length is written as to_fixed would" (length: F64) { expect_plain_text(length) }
 
-test "so is one that's at or beside a tie" (halves: i32, shrink: u8) {
+test "a length at or beside a tie is written as to_fixed would" (halves: i32, shrink: u8) {
   length = F64(halves >> (shrink % 32)) / 20_000.0
   for near in [length, length.nextafter(-1e9), length.nextafter(1e9)] { expect_plain_text(near) }
 }
 
-test "so are zeros, exact ties, carries and what isn't a number" {
+test "zeros, exact ties, carries and what isn't a number are written as to_fixed would" {
   sizes = [0.0, 1e-300, 0.00004, 0.03125, 0.99996, 9.99995, 110.0, 9999.9999, 9999.99996, 1e300]
   expect_plain_text(each(sizes[..] + [F64.infinity(), F64.nan()]) * each(-1.0, 1.0))
 }
