@@ -1,3 +1,12 @@
+import random
+
+// Draws a frame's phases, for the tests of other modules.
+pub fn random_phases(edit rng: random.Rng) -> Phases {
+  var phases: Phases = [0; transducer_count]
+  for edit phase in phases { phase = Phase(rng.below(32)) }
+  phases
+}
+
 fn rounded(re: F32, im: F32) -> Phase {
   round_phases(Phasors { re: [re; transducer_count], im: [im; transducer_count] })[0]
 }

@@ -1,15 +1,13 @@
 import random
 import vectors { vec3 }
-import ./device { Phase }
+import ./device { random_phases }
 
 // These counts give no duet, a crumb that's left over, and several duets. The frames take one turn,
 // end just as a turn does, or need another.
 test "each crumb's track is the one that it would have alone" {
   (crumb_count, frame_count) = (each(0, 1, 2, 5), each(1, turn_frames, turn_frames + 1))
-  var rng = random.new(1), frames = List.filled(frame_count, [Phase(0); 512]), scratch = Scratch()
-  for edit frame in frames {
-    for edit phase in frame { phase = Phase(rng.below(32)) }
-  }
+  var rng = random.new(1), scratch = Scratch()
+  frames = List.filled_by(frame_count, _ => random_phases(edit rng))
 
   // The first crumb lands partway through, and leaves its partner flying.
   crumbs = List.filled_by(crumb_count, i => Crumb.at_rest(vec3(F64(i), 0.0, F64(i * 40) - 109.9)))

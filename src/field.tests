@@ -1,5 +1,5 @@
 import random
-import ./device { Phase }
+import ./device { Phase, random_phases }
 import ./original
 import ./plain { Spot }
 
@@ -19,7 +19,7 @@ fn pressure_error(steps: [Int], point: Point) -> F64 {
 
 test "the pressure of any phases agrees with the direct sum" (seed: u64, spot: Spot) {
   var rng = random.new(seed)
-  steps = List.filled_by(transducer_count, _ => rng.below(32))
+  steps = random_phases(edit rng).map(Int)
   expect pressure_error(steps, spot.point()) <= pressure_tolerance
 }
 
@@ -81,8 +81,8 @@ test "every wave's direction is right" (spot: Spot) {
 }
 
 test "samples are exactly the original's" (seed: u64, spot: Spot, other: Spot, is_flung: Bool) {
-  var rng = random.new(seed), phases: Phases = [0; transducer_count], scratch = Scratch()
-  for edit phase in phases { phase = Phase(rng.below(32)) }
+  var rng = random.new(seed), scratch = Scratch()
+  phases = random_phases(edit rng)
   points = [
     if is_flung { spot.point() * vec3(60.0, 7.0, 1.0) } else { spot.point() },
     other.point(),

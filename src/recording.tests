@@ -1,17 +1,14 @@
 import random
 import system { FakeDisk }
+import ./device { random_phases }
 
 with Fs, Disk, FileInfo, FileControl = FakeDisk.new()
 
 const two_frames = "dancer A at 0 0 0\nhold 2ms"
 
 fn frames_from(seed: u64) -> List<Phases> {
-  var rng = random.new(seed), frames = List.filled(2, [Phase(0); transducer_count])
-  for edit frame in frames {
-    for edit phase in frame { phase = Phase(rng.below(32)) }
-  }
-
-  frames
+  var rng = random.new(seed)
+  List.filled_by(2, _ => random_phases(edit rng))
 }
 
 fn written(frames: [Phases]) -> List<u8> {
