@@ -1,6 +1,8 @@
 // Performing just some dancers, with `--only`.
 import server/scenarios { read_file, run_command, write_file }
-import ../main { bytes_of, calm, complaint, expect_performance, mishaps, neighbors, with_tool }
+import ../main {
+  answer, bytes_of, calm, complaint, expect_performance, mishaps, neighbors, with_tool,
+}
 
 const court = """
   # The court
@@ -46,6 +48,31 @@ test "a crumb that's lost to its own moves still falls" with scenarios {
     "Od     held  within 0.2 mm of its mark",
     "1 of 2 crumbs held through 400 frames (0.400 s) and 1 s after.",
   ])
+}
+
+test "a recording of the named dancers replays with its trace thrown away" with scenarios {
+  trio = """
+    # A trio
+    dancer Al at -30 40 0
+      glide to 0 40 0 in 300ms
+    dancer Bo at 0 0 0
+      hold 2s
+    dancer Cy at -30 -40 0
+      hold 50ms
+      dash to 30 -40 0 in 20ms
+    """
+
+  expected = answer(1, [
+    "Al  held  within 0.3 mm of its mark",
+    "Cy  fell  left its trap at 0.052 s and hit the floor at 0.210 s",
+    "1 of 2 crumbs held through 300 frames (0.300 s) and 1 s after.",
+  ])
+
+  with_tool(() => {
+    write_file("trio", trio)
+    expect run_command("perform trio --only Cy,Al --save pair") == expected
+    expect run_command("replay pair --trace /dev/null") == expected
+  })
 }
 
 test "a name may start with a dash" with scenarios {

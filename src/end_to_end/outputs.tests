@@ -12,6 +12,13 @@ test "saving never overwrites the dance, and says if it fails" with scenarios {
   })
 }
 
+test "a trace that can't be written exits with 3" with scenarios {
+  with_tool(() => {
+    expect run_command("perform calm --trace nowhere/calm.csv")
+      == complaint(3, "nowhere/calm.csv: no such file or folder")
+  })
+}
+
 test "a trace can't replace another file of the command's" with scenarios {
   with_tool(() => {
     expect run_command("perform calm --save show").exit_code == 0

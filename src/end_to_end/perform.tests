@@ -38,6 +38,33 @@ test "a dance that can't be read exits with 2" with scenarios {
   })
 }
 
+test "a circle that leaves the stage midway is refused, by its line" with scenarios {
+  arc = """
+    dancer A at 60 -30 0
+      circle -180 around 60 0 in 1s
+      circle -180 around 60 0 in 1s
+    """
+
+  with_tool(() => {
+    write_file("arc", arc)
+    expect run_command("perform arc") == complaint(
+      2,
+      "arc: line 3: this leaves the stage, where x and y are within 80 mm and z is within 100 mm",
+    )
+  })
+}
+
+test "a spiral that was saved on Windows is performed" with scenarios {
+  spiral = "\u{feff}# A spiral, saved on Windows\r\ndancer Zoë at 30 0 -20\r\n"
+    + "\tcircle -270 around 0 0 rising 40 in 0.6s  # clockwise\r\n"
+    + "\tglide to 0 20 20 in 200ms\r\n"
+
+  expect_performance(spiral, "", 0, [
+    "Zoë  held  within 0.4 mm of its mark",
+    "1 of 1 crumb held through 800 frames (0.800 s) and 1 s after.",
+  ])
+}
+
 test "a trace follows each crumb, and a replay's is the same" with scenarios {
   with_tool(() => {
     expect run_command("perform mishaps --save show --trace live.csv").exit_code == 1
@@ -148,6 +175,23 @@ test "a still pair holds, far apart" with scenarios {
     "A  held  within 0.8 mm of its mark",
     "B  held  within 0.7 mm of its mark",
     "2 of 2 crumbs held through 3,000 frames (3.000 s) and 1 s after.",
+  ])
+}
+
+test "a pair holds through moves that go nowhere, as it does when still" with scenarios {
+  idle = """
+    dancer A at 80 0 60
+      glide to 80 0 60 in 400ms
+      circle 90 around 80 0 in 400ms
+    dancer B at -80 0 60
+      dash to -80 0 60 in 300ms
+      circle 0 around 0 0 in 500ms
+    """
+
+  expect_performance(idle, "", 0, [
+    "A  held  within 0.8 mm of its mark",
+    "B  held  within 0.7 mm of its mark",
+    "2 of 2 crumbs held through 800 frames (0.800 s) and 1 s after.",
   ])
 }
 

@@ -122,6 +122,25 @@ test "a chain of overlapping moves is slowed as one" with scenarios {
   ])
 }
 
+test "a glide that goes nowhere still joins two passages" with scenarios {
+  bridge = """
+    dancer Al at -30 0 0
+      glide to 30 0 0 in 60ms
+      hold 40ms
+      glide to 30 0 5 in 100ms
+    dancer Bo at 0 50 0
+      hold 50ms
+      glide to 0 50 0 in 60ms
+    """
+
+  expect_rehearsal(bridge, "", 0, [
+    "Slowed 0.000 s to 0.200 s by 2: Al slipped on line 2, 55.4 mm from Bo.",
+    "Al  held  within 1.9 mm of its mark",
+    "Bo  held  within 0.3 mm of its mark",
+    "2 of 2 crumbs held through 400 frames (0.400 s) and 1 s after.",
+  ])
+}
+
 test "a passage that still slips at 8 can't be mended" with scenarios {
   set_time_limit(120s)
   expect_rehearsal(neighbors, "", 1, [

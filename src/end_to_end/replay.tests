@@ -91,3 +91,13 @@ test "a damaged recording sends no trace to standard output" with scenarios {
       == complaint(2, "bad: the recording is damaged, since its checksum is wrong")
   })
 }
+
+test "a recording that ends within a frame sends no trace to standard output" with scenarios {
+  with_tool(() => {
+    write_file("brief", "dancer A at 0 0 0\n  hold 2ms\n")
+    expect run_command("perform brief --save show").exit_code == 0
+    write_file("show", bytes_of("show")[..645])
+    expect run_command("replay show --trace /dev/stdout")
+      == complaint(2, "show: the recording is cut short")
+  })
+}
