@@ -2,6 +2,7 @@
 # Replays a recording with each kind of damage, from a file and from a pipe, and with each kind of
 # place for its trace. That place gets the whole trace if the recording is good, and else no byte.
 set -eu
+. "$(dirname "$0")/common.sh"
 
 printf 'dancer A at 0 0 0\nglide to 5 0 0 in 600ms\n' > dance
 "$PROGRAM" perform dance --save good --trace whole > report
@@ -29,16 +30,13 @@ ln -s /dev/stdout to_stdout
 ln -s /dev/stderr to_stderr
 ln -s got to_got
 
-# Replays $recording with a trace, and keeps the exit code in a file, since it may be in a pipeline.
+# Replays $recording with a trace.
 replay() {
-  code=0
   if [ "$source" = pipe ]; then
-    cat "$recording" | "$PROGRAM" replay /dev/stdin --trace "$1" || code=$?
+    cat "$recording" | keep_exit "$PROGRAM" replay /dev/stdin --trace "$1"
   else
-    "$PROGRAM" replay "$recording" --trace "$1" || code=$?
+    keep_exit "$PROGRAM" replay "$recording" --trace "$1"
   fi
-
-  echo "$code" > code
 }
 
 # Leaves all that reached the trace's place in the file `got`.
@@ -58,7 +56,7 @@ trace_to() {
       # Its reader would wait forever if the pipe were never opened.
       timeout 60 cat fifo > got &
       replay fifo > out 2> err
-      wait $! || { echo "$recording: the named pipe wasn't opened and closed"; exit 1; }
+      wait $! || fail "$recording: the named pipe wasn't opened and closed"
       ;;
   esac
 }
@@ -74,10 +72,7 @@ for place in file link_to_file stdout_file stdout_pipe link_to_stdout stderr_fil
         [ "$(cat code)" -eq 0 ] && cmp -s got whole
       else
         [ "$(cat code)" -eq 2 ] && [ ! -s got ] && [ ! -s out ] && ! grep -qv '^crumbs: ' err
-      fi || {
-        echo "$recording, from a $source to $place: exit code $(cat code), $(wc -c < got) bytes of trace"
-        exit 1
-      }
+      fi || fail "$recording, from a $source to $place: exit code $(cat code), $(wc -c < got) bytes of trace"
     done
   done
 done
