@@ -285,10 +285,11 @@ Tested:
 - Six crumbs for 6,000 frames take under 3 s of processor time, live or in a replay (test/speed.sh).
 - A rehearsal agrees to the last bit with a plain model that flies every try from the start, and
   `perform` gives the written dance the same report.
-- Rehearsing the show of test/leaps.awk takes at most five times the processor time of performing it.
+- Rehearsing the show of test/twenty_leaps.awk takes at most five times the processor time of performing it.
   Many lines, passages or comments don't multiply the time that many tries take.
 
-`PROGRAM=tmp/crumbs slow/speed.sh` flies a twenty-minute dance and a crowd of 400.
+`PROGRAM=tmp/crumbs slow/endurance.sh` flies a twenty-minute dance.
+slow/crowd.sh flies a crowd of 400.
 slow/losses.sh measures which gentle dances lose crumbs.
 slow/show.sh times the two-minute show, and checks its output.
 slow/rehearsal.sh times rehearsals by the clock, with up to 1,100,000 lines.

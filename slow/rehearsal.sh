@@ -23,10 +23,10 @@ compare() {
   grep -v '^Slowed' answer | cmp - out
 }
 
-for steps in 1 250 5000; do compare 20 -v cast=8 -v steps=$steps -f "$project/test/leaps.awk"; done
+for steps in 1 250 5000; do compare 20 -v cast=8 -v steps=$steps -f "$project/test/twenty_leaps.awk"; done
 
-compare 125 -v leaps=125 -v step=1 -f "$project/slow/export.awk"
+compare 125 -v leaps=125 -v step=1 -f "$project/slow/many_leaps.awk"
 half=$rehearsing
-compare 250 -v leaps=250 -v step=1 -f "$project/slow/export.awk"
+compare 250 -v leaps=250 -v step=1 -f "$project/slow/many_leaps.awk"
 awk "BEGIN { exit !($rehearsing <= 2.5 * $half) }" || fail "doubling the show cost too much"
-compare 1000 -v leaps=1000 -v step=10 -f "$project/slow/export.awk"
+compare 1000 -v leaps=1000 -v step=10 -f "$project/slow/many_leaps.awk"

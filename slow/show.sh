@@ -5,6 +5,9 @@ set -eu
 . "$(dirname "$0")/../test/common.sh"
 use_empty_folder
 
+# First, a short show: these 6,000 frames of six crumbs take well under a tenth of a second.
+expect_exit 0 timeout 2 "$PROGRAM" perform "$project/dances/carousel.dance"
+
 # One crumb falls, so the exit code has to be 1.
 measure() {
   expect_exit 1 env time -q -f "$1: %e s, %M KB" "$PROGRAM" "$@"

@@ -43,3 +43,7 @@ for cores in 1 2 3 7; do
   cmp report out
   expect_checksum report phases live.csv '2860893656 1318229'
 done
+
+# A gentle cast that keeps far apart can still lose a crumb.
+fly "$dances/ring.dance" 1
+expect_text report 'C  strayed  left its trap at 5.727 s'

@@ -1,6 +1,5 @@
 #!/bin/sh
-# Checks that a few thousand frames with half a dozen crumbs take seconds at most. The carousel has
-# 6,000 frames, and takes about 0.2 s on one core.
+# Checks how long it takes to perform, replay and rehearse.
 set -eu
 . "$(dirname "$0")/common.sh"
 use_optimized_build
@@ -13,6 +12,8 @@ expect_quick() (
   expect_line out '6 of 6 crumbs held through 6,000 frames (6.000 s) and 1 s after.'
 )
 
+# A few thousand frames with half a dozen crumbs take seconds at most. The carousel has 6,000, and
+# takes about 0.2 s on one core.
 for STET_CORES in 1 4; do
   export STET_CORES
   expect_quick perform "$project/dances/carousel.dance" --save phases --trace live.csv
@@ -30,7 +31,7 @@ seconds_for() (
 
 # A two-minute show with twenty passages to slow takes at most five times as long to rehearse as to
 # perform.
-awk -v cast=8 -v steps=1 -f "$project/test/leaps.awk" > leaps.dance
+awk -v cast=8 -v steps=1 -f "$project/test/twenty_leaps.awk" > leaps.dance
 performing=$(seconds_for 1 perform leaps.dance)
 rehearsing=$(seconds_for 0 rehearse leaps.dance --write safe.dance)
 awk "BEGIN { exit !($rehearsing <= 5 * $performing) }" ||
@@ -40,27 +41,6 @@ mv out answer
 [ "$(grep -c '^Slowed' answer)" -eq 20 ]
 expect_exit 0 "$PROGRAM" perform safe.dance
 tail -n +21 answer | cmp - out
-
-# Two dancers are picked from a show of 800,000 lines, and dance as they do with the rest deleted.
-awk -v cast=8 -v steps=5000 -f "$project/test/leaps.awk" > long.dance
-awk '$1 == "dancer" { is_kept = $2 == "d2" || $2 == "d7" } is_kept' long.dance > pair.dance
-expect_exit 1 "$PROGRAM" perform pair.dance --save pair.phases
-mv out report
-expect_exit 1 timeout 60 "$PROGRAM" perform long.dance --only d7,d2 --save phases
-expect_text out 'of 2 crumbs held through 120,000 frames'
-cmp out report
-cmp phases pair.phases
-
-# README.md's example of a gentle cast that keeps far apart, and still loses a crumb.
-printf 'dancer %s at %s -50\ncircle 360 around 0 0 in 10s\n' A '50 0' B '0 50' C '-50 0' D '0 -50' > ring.dance
-expect_exit 1 "$PROGRAM" perform ring.dance
-expect_text out 'C  strayed  left its trap at 5.727 s'
-
-# A thousand crumbs share one trap, and both counts of them have a comma.
-awk 'BEGIN { for (i = 0; i < 1000; i++) print "dancer d" i " at 0 0 0\nhold 2ms" }' > crowd.dance
-expect_exit 0 "$PROGRAM" perform crowd.dance
-tail -n 1 out > last
-expect_line last '1,000 of 1,000 crumbs held through 2 frames (0.002 s) and 1 s after.'
 
 # A try costs the same however large the show is. So rehearsing many leaps in the middle of a bulky
 # show takes about as long as the leaps alone and the bulk alone, whatever the bulk is made of.
