@@ -25,6 +25,19 @@ head -c $((size - 1)) good > bad.short
 cat good good > bad.long
 : > bad.empty
 
+# Prints the words that a recording has to be refused with.
+reason_for() {
+  case $1 in
+    bad.signature | bad.empty) echo "isn't a recording" ;;
+    bad.size | bad.length | bad.short) echo 'cut short' ;;
+    bad.choreography) echo 'choreography is damaged' ;;
+    bad.phase) echo "a phase that the array doesn't accept" ;;
+    bad.checksum) echo 'checksum is wrong' ;;
+    bad.long) echo 'more data after the end' ;;
+    missing) echo 'no such file' ;;
+  esac
+}
+
 mkfifo fifo
 ln -s /dev/stdout to_stdout
 ln -s /dev/stderr to_stderr
@@ -71,7 +84,8 @@ for place in file link_to_file stdout_file stdout_pipe link_to_stdout stderr_fil
       if [ $recording = good ]; then
         [ "$(cat code)" -eq 0 ] && cmp -s got whole
       else
-        [ "$(cat code)" -eq 2 ] && [ ! -s got ] && [ ! -s out ] && ! grep -qv '^crumbs: ' err
+        [ "$(cat code)" -eq 2 ] && [ ! -s got ] && [ ! -s out ] && ! grep -qv '^crumbs: ' err &&
+          expect_text err "$(reason_for $recording)"
       fi || fail "$recording, from a $source to $place: exit code $(cat code), $(wc -c < got) bytes of trace"
     done
   done

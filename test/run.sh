@@ -37,15 +37,6 @@ cmp trace.csv from_pipe
 "$PROGRAM" perform gentle.dance --save /dev/stdout 2> live | expect_exit 0 "$PROGRAM" replay /dev/stdin
 cmp live out
 
-# A damaged one that's piped in sends no trace.
-{
-  printf 'CRUMBS\0\1\35\0\0\0\0\0\0\0dancer A at 0 0 0\n  hold 2ms\n'
-  head -c 1024 /dev/zero | tr '\0' '\1'
-  printf oops
-} | expect_exit 2 "$PROGRAM" replay /dev/stdin --trace /dev/stdout
-cmp out /dev/null
-expect_text err checksum
-
 # Whichever output shares standard output, and by whichever name, neither it nor the report changes.
 expect_exit 0 "$PROGRAM" perform gentle.dance
 mv out report

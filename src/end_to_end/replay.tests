@@ -53,13 +53,13 @@ test "an old recording, whose phases change in a pause, replays as it was perfor
   })
 }
 
-test "a damaged recording gets no report" with scenarios {
+test "a damaged recording gets no report, and sends no trace to standard output" with scenarios {
   with_tool(() => {
     expect run_command("perform calm --save show").exit_code == 0
     var saved = bytes_of("show")
     saved[100] ^= 1
     write_file("show", saved)
-    expect run_command("replay show")
+    expect run_command(each("replay show", "replay show --trace /dev/stdout"))
       == complaint(2, "show: the recording is damaged, since its checksum is wrong")
 
     expect run_command("replay calm") == complaint(2, "calm: this isn't a recording")
@@ -73,22 +73,6 @@ test "a damaged recording leaves no trace" with scenarios {
     write_file("show", bytes_of("show") + [0])
     expect run_command("replay show --trace out.csv").exit_code == 2
     expect read_file("out.csv") is none
-  })
-}
-
-test "a damaged recording sends no trace to standard output" with scenarios {
-  damaged = concat([
-    "CRUMBS",
-    [0, 1, 29, 0, 0, 0, 0, 0, 0, 0],
-    "dancer A at 0 0 0\n  hold 2ms\n",
-    [u8(1); 1024],
-    "oops",
-  ])
-
-  with_tool(() => {
-    write_file("bad", damaged)
-    expect run_command("replay bad --trace /dev/stdout")
-      == complaint(2, "bad: the recording is damaged, since its checksum is wrong")
   })
 }
 
