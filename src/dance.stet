@@ -4,7 +4,7 @@ import vectors { vec2, vec3 }
 import ./device
 import ./route { Length, Move, Route, Turn }
 import ./sound { Point }
-import ./timing { Span, Timing, keeps_apart, passages_of }
+import ./timing { Passage, Timing, keeps_apart, join_overlapping }
 
 pub type Dancer {
   pub readonly name: Text,
@@ -140,8 +140,8 @@ fn without_lines(source: Str, deleted: Set<Int>) -> Text {
   kept
 }
 
-pub fn Dance.passages(self) -> List<Span> {
-  passages_of(@dancers.flat_map(dancer => dancer.route.moving_spans()))
+pub fn Dance.passages(self) -> List<Passage> {
+  join_overlapping(@dancers.flat_map(dancer => dancer.route.passages()))
 }
 
 // Whether two dances have the same dancers and moves, however they're slowed.
@@ -155,7 +155,7 @@ pub spec fn Dance.has_moves_of(self, other: Dance) -> Bool {
 pub spec fn Dance.is_retiming_of(self, written: Dance, timing: Timing) -> Bool {
   @has_moves_of(written) and every i, dancer in written.dancers {
     every n in 0..=dancer.route.moves() {
-      @dancers[i].route.cue_at(n) == timing.moved(dancer.route.cue_at(n))
+      @dancers[i].route.cue_at(n) == timing.retimed(dancer.route.cue_at(n))
     }
   }
 }
@@ -202,7 +202,7 @@ pub fn Dance.retimed(self, timing: Timing) -> Dance {
     dancers.push(Dancer { name: dancer.name, route: slowed, lines: dancer.lines })
   }
 
-  Dance { source: @source, dancers, frames: timing.move(@frames) }
+  Dance { source: @source, dancers, frames: timing.retime(@frames) }
 }
 
 // Returns the choreography with the times of a retimed dance.
@@ -272,12 +272,13 @@ fn read_line(words: [Str], line: Int, edit dancers: List<Dancer>) {
 
 fn read_move(words: [Str]) -> (Move, Length) {
   match words {
-    ["hold", span] => (:hold, length(span))
-    ["glide", "to", x, y, z, "in", span] => (:glide(point(x, y, z)), length(span))
-    ["dash", "to", x, y, z, "in", span] => (:dash(point(x, y, z)), length(span))
-    ["circle", degrees, "around", x, y, "in", span] => (circle(degrees, x, y, "0"), length(span))
-    ["circle", degrees, "around", x, y, "rising", rise, "in", span] =>
-      (circle(degrees, x, y, rise), length(span))
+    ["hold", duration] => (:hold, length(duration))
+    ["glide", "to", x, y, z, "in", duration] => (:glide(point(x, y, z)), length(duration))
+    ["dash", "to", x, y, z, "in", duration] => (:dash(point(x, y, z)), length(duration))
+    ["circle", degrees, "around", x, y, "in", duration] =>
+      (circle(degrees, x, y, "0"), length(duration))
+    ["circle", degrees, "around", x, y, "rising", rise, "in", duration] =>
+      (circle(degrees, x, y, rise), length(duration))
     ["hold", ..] => fail Problem.bad_hold
     ["glide", ..] => fail Problem.bad_glide
     ["dash", ..] => fail Problem.bad_dash
@@ -297,7 +298,7 @@ fn number(word: Str) -> F64 { word.to_float() else fail Problem.bad_number }
 
 fn length(word: Str) -> Length {
   micros_per_frame = 1_000_000 / device.frames_per_second
-  span = time.parse_duration(word) else fail Problem.bad_time
-  if span.micros() % micros_per_frame != 0 { fail Problem.bad_time }
-  Length.of(span.micros() / micros_per_frame) else fail Problem.bad_time
+  duration = time.parse_duration(word) else fail Problem.bad_time
+  if duration.micros() % micros_per_frame != 0 { fail Problem.bad_time }
+  Length.of(duration.micros() / micros_per_frame) else fail Problem.bad_time
 }

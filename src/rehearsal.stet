@@ -5,7 +5,7 @@ import ./device { Phases }
 import ./performance { Performance }
 import ./slip { Slip }
 import ./solver { Solver }
-import ./timing { Factor, Span, Timing }
+import ./timing { Factor, Passage, Timing }
 
 pub data Mended {
   performance: Performance,  // of the new dance
@@ -14,10 +14,10 @@ pub data Mended {
 }
 
 // A passage as it was written, and the first slip that was blamed on it.
-pub data Slowing { passage: Span, factor: Factor, slip: Slip }
+pub data Slowing { passage: Passage, factor: Factor, slip: Slip }
 
 // A slip that slowing can't mend. There's no passage if none had started.
-pub data Unmendable { passage: Span?, slip: Slip }
+pub data Unmendable { passage: Passage?, slip: Slip }
 
 // Slowing a passage changes nothing before it. So the blame never moves back to an earlier one, and
 // the next try can resume from just before the passage.
@@ -48,8 +48,8 @@ pub fn mend(written: Dance, within: F64?) -> Mended {
     var stage = copy checkpoint
     some(slip) = stage.fly_until_slip(passages, timing, within, edit checkpoint) else {
       slowings = List.filled_by(first_slips.size, number => {
-        passage = timing.passages[number]
-        Slowing { passage: passage.span, factor: passage.factor, slip: first_slips[number] }
+        slowed = timing.slowed[number]
+        Slowing { passage: slowed.passage, factor: slowed.factor, slip: first_slips[number] }
       })
 
       return Mended { performance: stage.performance, slowings, timing: proof_only(timing) }
@@ -77,7 +77,7 @@ const max_batch_frames = 32
 // Moves the checkpoint along, to the batch in which the latest passage started.
 fn Stage.fly_until_slip(
   edit self,
-  passages: [Span],
+  passages: [Passage],
   timing: Timing,
   within: F64?,
   edit checkpoint: Stage,

@@ -6,12 +6,12 @@ import random
 data Line { words: Text, start: Size, end: Size }
 
 // Each passage's start, end and factor.
-type Passages = List<(Size, Size, F64)>
+type PlainPassages = List<(Size, Size, F64)>
 
 // Two frames are in one passage if a single move covers both.
-fn plain_passages(lines: [Line]) -> Passages {
+fn plain_passages(lines: [Line]) -> PlainPassages {
   moves = lines.filter(line => line.words != "hold" and line.start < line.end)
-  var passages: Passages = []
+  var passages: PlainPassages = []
   for time in 0..(lines.map(line => line.end).max() else 0) {
     if moves.any(move => move.start < time < move.end) {
       passages[passages.size - 1].1 = time + 1
@@ -23,14 +23,14 @@ fn plain_passages(lines: [Line]) -> Passages {
   passages
 }
 
-fn plain_time(time: Size, passages: Passages) -> Int {
+fn plain_time(time: Size, passages: PlainPassages) -> Int {
   time + passages.sum(((start, end, factor)) => {
     into = time.clamp(start, end) - start
     ((F64(into) * factor).ceil().to_int() else panic("not a number")) - into
   })
 }
 
-fn plain_text(lines: [Line], passages: Passages) -> Text {
+fn plain_text(lines: [Line], passages: PlainPassages) -> Text {
   lines
     .map(line => {
       length = plain_time(line.end, passages) - plain_time(line.start, passages)
@@ -71,7 +71,7 @@ fn plain_mend(lines: [Line], within: F64?) -> (Performance, List<Slowing>) {
       for number, (start, end, value) in passages {
         some((_, first)) = blames.first_where(blame => blame.0 == number) else continue
         factor = Factor.all.first_where(factor => factor.value() == value) else panic("no factor")
-        slowings.push(Slowing { passage: Span { start, end }, factor, slip: first })
+        slowings.push(Slowing { passage: Passage { start, end }, factor, slip: first })
       }
 
       return (performance, slowings)
@@ -81,7 +81,7 @@ fn plain_mend(lines: [Line], within: F64?) -> (Performance, List<Slowing>) {
       else fail Unmendable { passage: none, slip }
     (start, end, factor) = passages[blamed]
     passages[blamed].2 = [1.25, 1.5, 2.0, 3.0, 4.0, 6.0, 8.0].first_where(next => next > factor)
-      else fail Unmendable { passage: Span { start, end }, slip }
+      else fail Unmendable { passage: Passage { start, end }, slip }
     blames.push((blamed, slip))
   }
 }
@@ -134,17 +134,17 @@ test "passages, new times and blame agree with the model" (
 ) {
   lines = random_lines(seed, max_cast: 6)
   written = dance.parse(plain_text(lines, []))
-  spans = written.passages()
+  actual = written.passages()
   var timing = Timing(), passages = plain_passages(lines)
   if not passages.is_empty() {
     chosen = slowings.map(((choice, factor)) => (Int(choice) % passages.size, factor))
     for (number, factor) in chosen.sorted_by(slowing => slowing.0) {
-      timing.slow(spans[number], factor)
+      timing.slow(actual[number], factor)
       passages[number].2 = factor.value()
     }
   }
 
-  expect spans.map(span => (span.start, span.end, timing.factor_of(span).value())) == passages
+  expect actual.map(found => (found.start, found.end, timing.factor_of(found).value())) == passages
 
   slowed = written.retimed(timing)
   expect slowed.matches(dance.parse(plain_text(lines, passages)))
@@ -152,8 +152,8 @@ test "passages, new times and blame agree with the model" (
 
   starts = passages.map(passage => plain_time(passage.0, passages))
   for time in 0..=slowed.frames {
-    expect timing.passage_before(spans, time)
-      == starts.find_last_where(start => start < time).map(number => spans[number])
+    expect timing.passage_before(actual, time)
+      == starts.find_last_where(start => start < time).map(number => actual[number])
   }
 }
 

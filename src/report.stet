@@ -6,7 +6,7 @@ import ./flight { Flight }
 import ./performance { Fate, Performance, Performer }
 import ./rehearsal { Mended, Unmendable }
 import ./slip { Slip }
-import ./timing { Span }
+import ./timing { Passage }
 
 pub fn summary(performance: Performance) -> Text {
   proved require performance.can_be_judged()
@@ -91,7 +91,7 @@ pub fn unmendable_line(unmendable: Unmendable, dance: Dance) -> Text {
   "Can't mend {place}: {slip_details(unmendable.slip, dance)}.\n"
 }
 
-fn times(passage: Span) -> Text { "{seconds(passage.start)} s to {seconds(passage.end)} s" }
+fn times(passage: Passage) -> Text { "{seconds(passage.start)} s to {seconds(passage.end)} s" }
 
 fn slip_details(slip: Slip, dance: Dance) -> Text {
   when = if slip.has_finished { "after" } else { "on" }

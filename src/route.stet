@@ -3,7 +3,7 @@ import math { pi }
 import vectors { Vec2, Vec3, vec2, vec3 }
 import cpu/simd512
 import ./sound { Point }
-import ./timing { Span, Timing, keeps_apart }
+import ./timing { Passage, Timing, keeps_apart }
 
 // Marks have to be this close to the center, in mm. That's over the boards and clear of the meshes.
 pub const stage_reach = 80.0
@@ -55,7 +55,7 @@ pub type Route {
 pub spec fn Route.cue_at(self, number: Int) -> Int {
   require 0 <= number <= @moves()
 
-  @timing.moved(@written_cues[number])
+  @timing.retimed(@written_cues[number])
 }
 
 fn Route.cue(self, number: Size) -> Size {
@@ -63,7 +63,7 @@ fn Route.cue(self, number: Size) -> Size {
 
   claim result == @cue_at(number)
 
-  @timing.move(@written_cues[number])
+  @timing.retime(@written_cues[number])
 }
 
 // Returns how many cues have come by a frame, including one that's at it.
@@ -99,7 +99,7 @@ pub fn Route.new(start: Point) -> Route {
 }
 
 pub fn Route.add(edit self, move: Move, frames: Length) {
-  require @timing.passages.is_empty()
+  require @timing.slowed.is_empty()
 
   if not move.stays_on_stage(@end) { fail Refusal.off_stage }
   total = Size.of(@frames + frames) else fail Refusal.too_long
@@ -115,14 +115,14 @@ pub fn Route.add(edit self, move: Move, frames: Length) {
   }
 }
 
-// Returns when each glide, dash and circle starts and ends.
-pub fn Route.moving_spans(self) -> List<Span> {
-  var spans = List<Span>()
+// One dancer's moves never overlap, so each glide, dash and circle is a passage of its own.
+pub fn Route.passages(self) -> List<Passage> {
+  var passages = List<Passage>()
   for i, figure in @figures.value {
-    if figure.move is not :hold { spans.push(Span { start: @cue(i), end: @cue(i + 1) }) }
+    if figure.move is not :hold { passages.push(Passage { start: @cue(i), end: @cue(i + 1) }) }
   }
 
-  spans
+  passages
 }
 
 // Moves are counted from 0, holds included.
@@ -165,21 +165,21 @@ pub fn Route.matches(self, other: Route) -> Bool {
 
 // Returns the same moves, with each start and end where the timing puts it.
 pub fn Route.retimed(self, timing: Frozen<Timing>) -> Route {
-  require @timing.passages.is_empty()
+  require @timing.slowed.is_empty()
 
   claim if succeeds { result.has_moves_of(self) }
   claim if succeeds {
-    every number in 0..=@moves() { result.cue_at(number) == timing.moved(@cue_at(number)) }
+    every number in 0..=@moves() { result.cue_at(number) == timing.retimed(@cue_at(number)) }
   }
 
   prove every a: Int, b: Int {
-    if a < b { timing.moved(a) < timing.moved(b) }
+    if a < b { timing.retimed(a) < timing.retimed(b) }
   } by {
     keeps_apart(timing.value, a, b)
   }
 
   proof keeps_apart(timing.value, 0, 0)
-  frames = Size.of(timing.move(@frames)) else fail Refusal.too_long
+  frames = Size.of(timing.retime(@frames)) else fail Refusal.too_long
   Route { ..self, timing, frames }
 }
 

@@ -94,8 +94,8 @@ fn paced(wait: Factor, dash: Factor) -> Route {
   var route = Route(vec3(0.0, 0.0, 0.0)), timing = Timing()
   route.add(:hold, 10)
   route.add(:dash(vec3(20.0, 0.0, 0.0)), 5)
-  timing.slow(Span { start: 0, end: 10 }, wait)
-  timing.slow(Span { start: 10, end: 15 }, dash)
+  timing.slow(Passage { start: 0, end: 10 }, wait)
+  timing.slow(Passage { start: 10, end: 15 }, dash)
   route.retimed(Frozen.of(timing))
 }
 

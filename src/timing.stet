@@ -1,4 +1,4 @@
-// A dance's passages, how much each is slowed, and where that moves each moment. Times are counts
+// A dance's passages, how much each is slowed, and when each moment then comes. Times are counts
 // of frames.
 
 // How much a passage can be slowed, in the order that a rehearsal tries.
@@ -20,65 +20,66 @@ pub fn Factor.next(self) -> Factor? { Factor.all.get(Int(self) + 1) }
 // Returns how many frames this adds to so many. A part of a frame is rounded up.
 fn Factor.added_to(self, frames: Size) -> Int { (frames * @quarters).ceil_div(4) - frames }
 
-pub data Span { start: Size, end: Size } where start < end
+// Glides, dashes and circles that overlap in time. Its start and end are as they were written.
+pub data Passage { start: Size, end: Size } where start < end
 
-pub type Passage {
-  pub readonly span: Span,  // as it was written
+pub type SlowedPassage {
+  pub readonly passage: Passage,
   pub readonly factor: Factor,
   delay: Int,  // all that's been added to the passages before it
 }
 
 // Returns how late a moment comes, if it's between this passage's start and the next one's.
-fn Passage.delay_at(self, time: Size) -> Int {
-  require time >= @span.start
+fn SlowedPassage.delay_at(self, time: Size) -> Int {
+  require time >= @passage.start
 
-  @delay + @factor.added_to(min(time, @span.end) - @span.start)
+  @delay + @factor.added_to(min(time, @passage.end) - @passage.start)
 }
 
 // README.md's rule: the moment t into a passage goes to t × F, rounded up, and later ones shift
 // along.
-spec fn Passage.shift(self, time: Int) -> Int {
-  into = time.clamp(@span.start, @span.end) - @span.start
+spec fn SlowedPassage.shift(self, time: Int) -> Int {
+  into = time.clamp(@passage.start, @passage.end) - @passage.start
   (into * @factor.quarters).ceil_div(4) - into
 }
 
 // Just the passages that have been slowed, since a dance can have one for every frame.
-pub type Timing { pub readonly passages: List<Passage> = [] }
-  claim every j, later in @passages {
-    every i in 0..j { @passages[i].span.end <= later.span.start }
+pub type Timing { pub readonly slowed: List<SlowedPassage> = [] }
+  claim every j, later in @slowed {
+    every i in 0..j { @slowed[i].passage.end <= later.passage.start }
   }
-  claim every i, passage in @passages {
-    passage.delay
+  claim every i, each in @slowed {
+    each.delay
       == if i == 0 {
         0
       } else {
-        @passages[i - 1].delay + @passages[i - 1].shift(@passages[i - 1].span.end)
+        @slowed[i - 1].delay + @slowed[i - 1].shift(@slowed[i - 1].passage.end)
       }
   }
 
 // When a moment of the written dance comes in the slowed one.
-pub spec fn Timing.moved(self, time: Int) -> Int { time + @shift(@passages.size, time) }
+pub spec fn Timing.retimed(self, time: Int) -> Int { time + @shift(@slowed.size, time) }
 
 // How far the first few passages shift a moment.
 spec fn Timing.shift(self, count: Int, time: Int) -> Int {
-  require count <= @passages.size
+  require count <= @slowed.size
   decreases count
 
-  if count <= 0 { 0 } else { @shift(count - 1, time) + @passages[count - 1].shift(time) }
+  if count <= 0 { 0 } else { @shift(count - 1, time) + @slowed[count - 1].shift(time) }
 }
 
 // Slowing never brings two moments closer, or swaps them.
 pub proof fn keeps_apart(timing: Timing, earlier: Int, later: Int) {
-  claim timing.moved(0) == 0
+  claim timing.retimed(0) == 0
   claim if earlier <= later {
-    timing.moved(later) - timing.moved(earlier) >= later - earlier
+    timing.retimed(later) - timing.retimed(earlier) >= later - earlier
   }
 
-  shift_grows(timing, timing.passages.size, earlier, later)
+  shift_grows(timing, timing.slowed.size, earlier, later)
 }
 
 proof fn shift_grows(timing: Timing, count: Size, earlier: Int, later: Int) {
-  require count <= timing.passages.size
+  require count <= timing.slowed.size
 
   claim timing.shift(count, 0) == 0
   claim if earlier <= later { timing.shift(count, earlier) <= timing.shift(count, later) }
@@ -88,39 +89,35 @@ proof fn shift_grows(timing: Timing, count: Size, earlier: Int, later: Int) {
 
 // The last passage that has begun knows the shift of all the others.
 proof fn shift_is_stored(timing: Timing, count: Size, begun: Size, time: Int) {
-  require count <= timing.passages.size, begun <= timing.passages.size
-  require begun == 0 or timing.passages[begun - 1].span.start < time
-  require begun == timing.passages.size or time <= timing.passages[begun].span.start
+  require count <= timing.slowed.size, begun <= timing.slowed.size
+  require begun == 0 or timing.slowed[begun - 1].passage.start < time
+  require begun == timing.slowed.size or time <= timing.slowed[begun].passage.start
 
   spec last = min(count, begun) - 1
   claim timing.shift(count, time)
-    == if last < 0 {
-      0
-    } else {
-      timing.passages[last].delay + timing.passages[last].shift(time)
-    }
+    == if last < 0 { 0 } else { timing.slowed[last].delay + timing.slowed[last].shift(time) }
 
   if count > 0 { shift_is_stored(timing, count - 1, begun, time) }
 }
 
-// Joins the moves that overlap into passages, in time order.
-pub fn passages_of(moves: [Span]) -> List<Span> {
-  var passages = List<Span>()
-  for move in moves.sorted_by(move => move.start) {
-    if passages.last() is some(last) and move.start < last.end {
-      passages[passages.size - 1] = Span { start: last.start, end: max(last.end, move.end) }
+// Joins the dancers' own passages where they overlap, and returns the dance's in time order.
+pub fn join_overlapping(separate: [Passage]) -> List<Passage> {
+  var joined = List<Passage>()
+  for next in separate.sorted_by(passage => passage.start) {
+    if joined.last() is some(last) and next.start < last.end {
+      joined[joined.size - 1] = Passage { start: last.start, end: max(last.end, next.end) }
     } else {
-      passages.push(move)
+      joined.push(next)
     }
   }
 
-  passages
+  joined
 }
 
 pub fn Timing.new() -> Timing { Timing {} }
 
-pub fn Timing.factor_of(self, span: Span) -> Factor {
-  if @begun_before(span.end).last() is some(last) and last.span == span {
+pub fn Timing.factor_of(self, passage: Passage) -> Factor {
+  if @begun_before(passage.end).last() is some(last) and last.passage == passage {
     last.factor
   } else {
     :as_written
@@ -128,41 +125,43 @@ pub fn Timing.factor_of(self, span: Span) -> Factor {
 }
 
 // Passages have to be slowed in time order. The factor replaces the passage's old one.
-pub fn Timing.slow(edit self, span: Span, factor: Factor) {
-  require if @passages.last() is some(last) { last.span == span or last.span.end <= span.start }
+pub fn Timing.slow(edit self, passage: Passage, factor: Factor) {
+  require if @slowed.last() is some(last) {
+    last.passage == passage or last.passage.end <= passage.start
+  }
 
-  claim @passages.last() is some(last) and last.span == span and last.factor == factor
-  claim @passages[..@passages.size - 1] == (old @passages).filter(was => was.span != span)
+  claim @slowed.last() is some(last) and last.passage == passage and last.factor == factor
+  claim @slowed[..@slowed.size - 1] == (old @slowed).filter(was => was.passage != passage)
 
-  if @passages.last()?.span == span { _ = @passages.pop() }
-  delay = if @passages.last() is some(last) { last.delay_at(last.span.end) } else { 0 }
-  @passages.push(Passage { span, factor, delay })
+  if @slowed.last()?.passage == passage { _ = @slowed.pop() }
+  delay = if @slowed.last() is some(last) { last.delay_at(last.passage.end) } else { 0 }
+  @slowed.push(SlowedPassage { passage, factor, delay })
 }
 
 // Returns the slowed passages that start strictly before a moment of the written dance.
-fn Timing.begun_before(self, time: Size) -> [Passage] {
-  @passages[..@passages.partition_point(passage => passage.span.start < time)]
+fn Timing.begun_before(self, time: Size) -> [SlowedPassage] {
+  @slowed[..@slowed.partition_point(each => each.passage.start < time)]
 }
 
 // Returns when a moment of the written dance comes in the slowed one.
-pub fn Timing.move(self, time: Size) -> Int {
-  claim result == @moved(time)
+pub fn Timing.retime(self, time: Size) -> Int {
+  claim result == @retimed(time)
 
   begun = @begun_before(time)
-  proof shift_is_stored(self, @passages.size, begun.size, time)
+  proof shift_is_stored(self, @slowed.size, begun.size, time)
   if begun.last() is some(last) { time + last.delay_at(time) } else { time }
 }
 
 // Whether two timings are sure to agree, up to and including a moment of the written dance.
 pub fn Timing.agrees_until(self, other: Timing, time: Size) -> Bool {
   claim if result {
-    every earlier in 0..=time { @moved(earlier) == other.moved(earlier) }
+    every earlier in 0..=time { @retimed(earlier) == other.retimed(earlier) }
   }
 
   @begun_before(time) == other.begun_before(time)
 }
 
 // Finds the last of a dance's passages that starts strictly before a moment of the slowed dance.
-pub fn Timing.passage_before(self, passages: [Span], time: Size) -> Span? {
-  passages[..passages.partition_point(passage => @move(passage.start) < time)].last()
+pub fn Timing.passage_before(self, passages: [Passage], time: Size) -> Passage? {
+  passages[..passages.partition_point(passage => @retime(passage.start) < time)].last()
 }

@@ -1,7 +1,9 @@
-fn spans(times: [(Size, Size)]) -> List<Span> { times.map(((start, end)) => Span { start, end }) }
+fn passages_at(times: [(Size, Size)]) -> List<Passage> {
+  times.map(((start, end)) => Passage { start, end })
+}
 
 fn joined(moves: [(Size, Size)]) -> List<(Size, Size)> {
-  passages_of(spans(moves)).map(passage => (passage.start, passage.end))
+  join_overlapping(passages_at(moves)).map(passage => (passage.start, passage.end))
 }
 
 test "moves make one passage if they overlap, directly or through others" {
@@ -25,7 +27,7 @@ test "the factors come in order, and end at 8" {
 }
 
 test "a moment in a slowed passage is rounded up, and later ones shift along" {
-  passages = spans([(10, 15), (15, 18), (30, 32)])
+  passages = passages_at([(10, 15), (15, 18), (30, 32)])
   var timing = Timing()
   timing.slow(passages[0], :eightfold)
   timing.slow(passages[0], :quarter_more)
@@ -34,11 +36,11 @@ test "a moment in a slowed passage is rounded up, and later ones shift along" {
     == [:quarter_more, :as_written, :threefold]
 
   times: List<Size> = [0, 10, 11, 14, 15, 16, 30, 31, 32, 40]
-  expect times.map(time => timing.move(time)) == [0, 10, 12, 15, 17, 18, 32, 35, 38, 46]
+  expect times.map(time => timing.retime(time)) == [0, 10, 12, 15, 17, 18, 32, 35, 38, 46]
 }
 
 test "a passage is only found after its start in the slowed dance" {
-  passages = spans([(10, 15), (15, 18)])
+  passages = passages_at([(10, 15), (15, 18)])
   var timing = Timing()
   timing.slow(passages[0], :twofold)
   expect timing.passage_before(passages, each(0, 10)) is none
