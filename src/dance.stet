@@ -2,7 +2,8 @@
 import time
 import vectors { vec2, vec3 }
 import ./device
-import ./route { Length, Move, Route, Turn }
+import ./move { MoveKind, Turn }
+import ./route { Length, Route }
 import ./sound { Point }
 import ./timing { Passage, Timing, keeps_apart, join_overlapping }
 
@@ -81,14 +82,14 @@ pub fn Dance.marks(self, frame: Size) -> List<Point> {
 
 // Whether a frame, counting from 1, is part of a pause. The first never is.
 pub fn Dance.pauses_in(self, frame: Size) -> Bool {
-  claim result == (frame > 1 and not @travels_in(frame))
+  claim result == @is_paused_at(frame)
 
-  frame > 1 and @dancers.all(dancer => dancer.route.is_still_in(frame))
+  frame > 1 and @dancers.all(dancer => dancer.route.pauses_in(frame))
 }
 
-pub spec fn Dance.travels_in(self, frame: Int) -> Bool {
+pub spec fn Dance.is_paused_at(self, frame: Int) -> Bool {
   opaque
-  any dancer in @dancers { dancer.route.travels_in(frame) }
+  frame > 1 and every dancer in @dancers { dancer.route.is_paused_at(frame) }
 }
 
 // What can be wrong with a list of dancers' names.
@@ -154,7 +155,7 @@ pub spec fn Dance.has_moves_of(self, other: Dance) -> Bool {
 // Whether only times have changed, and every line's start and end is where the timing puts it.
 pub spec fn Dance.is_retiming_of(self, written: Dance, timing: Timing) -> Bool {
   @has_moves_of(written) and every i, dancer in written.dancers {
-    every n in 0..=dancer.route.moves() {
+    every n in 0..=dancer.route.move_count() {
       @dancers[i].route.cue_at(n) == timing.retimed(dancer.route.cue_at(n))
     }
   }
@@ -172,8 +173,8 @@ pub proof fn retiming_keeps_order(
   n: Size,
 ) {
   require slowed.is_retiming_of(written, timing)
-  require first < written.dancers.size, m <= written.dancers[first].route.moves()
-  require second < written.dancers.size, n <= written.dancers[second].route.moves()
+  require first < written.dancers.size, m <= written.dancers[first].route.move_count()
+  require second < written.dancers.size, n <= written.dancers[second].route.move_count()
 
   spec gap = written.dancers[second].route.cue_at(n) - written.dancers[first].route.cue_at(m)
   spec new_gap = slowed.dancers[second].route.cue_at(n) - slowed.dancers[first].route.cue_at(m)
@@ -209,9 +210,9 @@ pub fn Dance.retimed(self, timing: Timing) -> Dance {
 pub fn Dance.rewritten(self, retimed: Dance) -> Text {
   var changes = List<(Int, Length)>()
   for i, dancer in @dancers {
-    for move, line in dancer.lines.value[1..] {
-      frames = retimed.dancers[i].route.length_of(move)
-      if frames != dancer.route.length_of(move) { changes.push((line, frames)) }
+    for number, line in dancer.lines.value[1..] {
+      frames = retimed.dancers[i].route.length_of(number)
+      if frames != dancer.route.length_of(number) { changes.push((line, frames)) }
     }
   }
 
@@ -261,16 +262,16 @@ fn read_line(words: [Str], line: Int, edit dancers: List<Dancer>) {
     }
     ["dancer", ..] => fail Problem.bad_dancer
     else => {
-      (move, frames) = read_move(words)
+      (kind, frames) = read_move(words)
       if dancers.is_empty() { fail Problem.no_dancer_yet }
       edit dancer = dancers[dancers.size - 1]
-      dancer.route.add(move, frames)
+      dancer.route.add(kind, frames)
       dancer.lines.edit_value(lines => lines.push(line))
     }
   }
 }
 
-fn read_move(words: [Str]) -> (Move, Length) {
+fn read_move(words: [Str]) -> (MoveKind, Length) {
   match words {
     ["hold", duration] => (:hold, length(duration))
     ["glide", "to", x, y, z, "in", duration] => (:glide(point(x, y, z)), length(duration))
@@ -287,7 +288,7 @@ fn read_move(words: [Str]) -> (Move, Length) {
   }
 }
 
-fn circle(degrees: Str, x: Str, y: Str, rise: Str) -> Move {
+fn circle(degrees: Str, x: Str, y: Str, rise: Str) -> MoveKind {
   axis = vec2(number(x), number(y))
   :circle(Turn { axis, radians: number(degrees).to_radians(), rise: number(rise) })
 }

@@ -10,7 +10,7 @@ import ./performance { Performance }
 import ./recording { Damage, Reader, Writer }
 import ./rehearsal { Unmendable }
 import ./report
-import ./solver { Solver, rest_in_pauses, rests_join }
+import ./solver { Solver, repeat_in_pauses, pauses_join }
 
 // Flies crumbs in a simulated ultrasound array, and reports any that fall.
 type Command =
@@ -114,7 +114,7 @@ fn play_live(
 
   // While no mark moves, the phases don't change.
   claim if succeeds {
-    rest_in_pauses(performance.dance_phases(), performance.dance.value, 0, none)
+    repeat_in_pauses(performance.dance_phases(), performance.dance.value, 0, none)
   }
 
   // What's handed on to be played is what's saved: the same phases, once each.
@@ -130,8 +130,8 @@ fn play_live(
   solver.solve_batch(performance.dance.value, 0, performance.batch_after(0), edit frames)
   while performance.is_dancing() {
     invariant writer.has_written(performance.dance.source, performance.phases)
-    invariant rest_in_pauses(performance.phases, performance.dance.value, 0, none)
-    invariant rest_in_pauses(
+    invariant repeat_in_pauses(performance.phases, performance.dance.value, 0, none)
+    invariant repeat_in_pauses(
       frames,
       performance.dance.value,
       performance.frames_played,
@@ -139,7 +139,7 @@ fn play_live(
     )
     invariant frames.is_empty() or solver.last_phases == frames.last()
 
-    proof rests_join(performance.dance.value, performance.phases, frames)
+    proof pauses_join(performance.dance.value, performance.phases, frames)
     writer.add_frames(frames, save)
     play_and_solve(edit performance, frames, is_traced, edit rows, edit solver, edit next_frames)
     add_trace(rows)
@@ -163,7 +163,7 @@ fn play_and_solve(
   claim performance.phases == old performance.phases + frames
   claim identical(performance.dance, old performance.dance)
   claim next_frames.is_empty() or solver.last_phases == next_frames.last()
-  claim rest_in_pauses(
+  claim repeat_in_pauses(
     next_frames,
     performance.dance.value,
     performance.frames_played,

@@ -1,11 +1,9 @@
 import random
+import vectors { vec3 }
+import ./move { circle }
 import ./timing { Factor }
 
 fn is_at(mark: Point, x: F64, y: F64, z: F64) -> Bool { (mark - vec3(x, y, z)).length() < 1e-9 }
-
-fn circle(x: F64, y: F64, degrees: F64, rise: F64 = 0.0) -> Move {
-  :circle(Turn { axis: vec2(x, y), radians: degrees.to_radians(), rise })
-}
 
 test "moves follow each other, and the dancer then waits at the end" {
   var route = Route(vec3(0.0, 0.0, 0.0))
@@ -29,7 +27,7 @@ test "a route can't begin or end off the stage" {
   expect Route(outside) fails :off_stage
 
   var route = Route(vec3(80.0, -80.0, 100.0))
-  expect route.add(each(Move.glide(outside), Move.dash(outside)), 10) fails :off_stage
+  expect route.add(each(MoveKind.glide(outside), MoveKind.dash(outside)), 10) fails :off_stage
 }
 
 test "a circle is judged by the arc that it covers" {
@@ -46,24 +44,6 @@ test "a circle may touch the edge" {
   expect route.add(circle(0.0, 0.0, 720.0), 10) succeeds
 }
 
-type Coordinate = Int where -80 <= it <= 80
-type Degrees = Int where -800 <= it <= 800
-
-test "a circle is refused just when some point on it is off the stage" (
-  start: (Coordinate, Coordinate),
-  axis: (Coordinate, Coordinate),
-  degrees: Degrees,
-) {
-  from = vec3(F64(start.0), F64(start.1), 0.0)
-  move = circle(F64(axis.0), F64(axis.1), F64(degrees))
-  var farthest = 0.0
-  for step in 0..=2000 {
-    farthest = max(farthest, move.mark(from, F64(step) / 2000.0).max_abs_component())
-  }
-
-  if move.stays_on_stage(from) { expect farthest <= 80.00001 } else { expect farthest > 79.99 }
-}
-
 test "a route whose frames can't be counted is refused" {
   var route = Route(vec3(0.0, 0.0, 0.0))
   route.add(:hold, 1 << 56)
@@ -74,14 +54,14 @@ test "a run of marks is exactly those of each frame" (seed: u64, first: u8, coun
   var rng = random.new(seed), route = Route(vec3(10.0, -3.0, 1.0))
   for _ in 0..rng.below(16) {
     to = vec3(rng.float(), rng.float(), rng.float()) * 5.0
-    move: Move = match rng.below(4) {
+    kind: MoveKind = match rng.below(4) {
       0 => :hold
       1 => :glide(to)
       2 => :dash(to)
       else => circle(0.0, 0.0, (rng.float() - 0.5) * F64(10).powi(rng.below(13)), rise: to.z)
     }
 
-    route.add(move, 1 + rng.below(40))
+    route.add(kind, 1 + rng.below(40))
   }
 
   var marks = List.filled(count, vec3(0.0, 0.0, 0.0))

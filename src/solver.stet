@@ -169,7 +169,7 @@ pub fn Solver.solve_batch(
   edit frames: List<Phases>,
 ) {
   claim frames.size == count and @last_phases == (frames.last() else old @last_phases)
-  claim rest_in_pauses(frames, dance, solved, old @last_phases)
+  claim repeat_in_pauses(frames, dance, solved, old @last_phases)
 
   frames.clear()
   frames.reserve(count)
@@ -194,22 +194,22 @@ pub fn Solver.solve_batch(
   }
 }
 
-// Whether the phases only change in frames in which a mark moves. These frames follow the dance's
+// Whether each frame of a pause repeats the phases before it. These frames follow the dance's
 // first `earlier`, and `last` is the last of those.
-pub spec fn rest_in_pauses(frames: [Phases], dance: Dance, earlier: Int, last: Phases?) -> Bool {
+pub spec fn repeat_in_pauses(frames: [Phases], dance: Dance, earlier: Int, last: Phases?) -> Bool {
   opaque
   every n, phases in frames {
-    earlier + n == 0
-      or dance.travels_in(earlier + n + 1)
-      or if n == 0 { last == phases } else { frames[n - 1] == phases }
+    if dance.is_paused_at(earlier + n + 1) {
+      if n == 0 { last == phases } else { frames[n - 1] == phases }
+    }
   }
 }
 
-pub proof fn rests_join(dance: Dance, first: [Phases], second: [Phases]) {
-  require rest_in_pauses(first, dance, 0, none),
-    rest_in_pauses(second, dance, first.size, first.last())
+pub proof fn pauses_join(dance: Dance, first: [Phases], second: [Phases]) {
+  require repeat_in_pauses(first, dance, 0, none),
+    repeat_in_pauses(second, dance, first.size, first.last())
 
-  claim rest_in_pauses(first + second, dance, 0, none)
+  claim repeat_in_pauses(first + second, dance, 0, none)
 }
 
 // Marks are worked out this many frames ahead.
