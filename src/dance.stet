@@ -92,55 +92,6 @@ pub spec fn Dance.is_paused_at(self, frame: Int) -> Bool {
   frame > 1 and every dancer in @dancers { dancer.route.is_paused_at(frame) }
 }
 
-// What can be wrong with a list of dancers' names.
-pub type BadName = unknown(Text) | empty
-
-// Returns the dance with every other dancer deleted. They're deleted from its choreography, since
-// that's what a recording holds and a replay reads.
-pub fn Dance.only(self, names: [Str]) -> Dance {
-  claim if succeeds { result.is_as_written() }
-
-  // No name is passed over.
-  spec are_known = every name in names {
-    name != "" and any dancer in @dancers { dancer.name == name }
-  }
-
-  claim if succeeds { are_known }
-
-  // Naming every dancer changes nothing.
-  claim if @is_as_written() and are_known and every dancer in @dancers { names.has(dancer.name) } {
-    succeeds and identical(result, self)
-  }
-
-  (cast, wanted) = (Set.of(@dancers.map(dancer => dancer.name[..])), Set.of(names))
-  if names.first_where(name => name != "" and not cast.has(name)) is some(name) {
-    fail BadName.unknown(name)
-  }
-
-  if wanted.has("") { fail BadName.empty }
-
-  var deleted = Set<Int>()
-  for dancer in @dancers {
-    if not wanted.has(dancer.name) { deleted.extend(dancer.lines) }
-  }
-
-  parse(without_lines(@source, deleted))
-}
-
-fn without_lines(source: Str, deleted: Set<Int>) -> Text {
-  claim if deleted.is_empty() { result == source }
-
-  var kept = "", rest = source, line = 1
-  while not rest.is_empty() {
-    size = if rest.find('\n') is some(end) { end + 1 } else { rest.size }
-    if not deleted.has(line) { kept.add(rest[..size]) }
-    rest = rest[size..]
-    line += 1
-  }
-
-  kept
-}
-
 pub fn Dance.passages(self) -> List<Passage> {
   join_overlapping(@dancers.flat_map(dancer => dancer.route.passages()))
 }
@@ -206,46 +157,12 @@ pub fn Dance.retimed(self, timing: Timing) -> Dance {
   Dance { source: @source, dancers, frames: timing.retime(@frames) }
 }
 
-// Returns the choreography with the times of a retimed dance.
-pub fn Dance.rewritten(self, retimed: Dance) -> Text {
-  var changes = List<(Int, Length)>()
-  for i, dancer in @dancers {
-    for number, line in dancer.lines.value[1..] {
-      frames = retimed.dancers[i].route.length_of(number)
-      if frames != dancer.route.length_of(number) { changes.push((line, frames)) }
-    }
-  }
-
-  with_times(@source, changes)
-}
-
 // Whether two dances have the same dancers, lines, moves and times, whatever their text.
 pub fn Dance.matches(self, other: Dance) -> Bool {
   @frames == other.frames and @dancers.size == other.dancers.size and every i, dancer in @dancers {
     Dancer { name, route, lines } = other.dancers[i]
     dancer.name == name and dancer.lines == lines and dancer.route.matches(route)
   }
-}
-
-// Each change has a line's number and its new time. They're in the order of the lines.
-fn with_times(source: Str, changes: [(Int, Length)]) -> Text {
-  var rewritten = "", copied = 0, line = 1, line_start = 0
-  for (changed_line, frames) in changes {
-    while line < changed_line {
-      line_start += source[line_start..].find_or_end('\n') + 1
-      line += 1
-    }
-
-    // Every move has its time as its last word.
-    move = source[line_start..].cut('\n').0.cut('#').0.trim_end()
-    old_time = move.words().last() else panic("a move's line is blank")
-    rewritten.add(source[copied..line_start + move.size - old_time.size])
-    rewritten.add("{frames * (1000 / device.frames_per_second)}ms")
-    copied = line_start + move.size
-  }
-
-  rewritten.add(source[copied..])
-  rewritten
 }
 
 fn read_line(words: [Str], line: Int, edit dancers: List<Dancer>) {

@@ -4,12 +4,13 @@ import file_details { metadata, resolve_link }
 import io
 import parallel
 import system
-import ./dance { BadName, Dance, Mistake }
+import ./dance { Dance, Mistake }
 import ./device { Phases }
 import ./performance { Performance }
 import ./recording { Damage, Reader, Writer }
 import ./rehearsal { Unmendable }
 import ./report
+import ./revision { BadName }
 import ./solver { Solver, repeat_in_pauses, pauses_join }
 
 // Flies crumbs in a simulated ultrasound array, and reports any that fall.
@@ -82,7 +83,7 @@ fn read_dance(file: cli.File) -> Dance {
 }
 
 fn keep_only(names: Str, written: Dance, file: cli.File) -> Dance {
-  written.only(names.split(',').list()) catch e {
+  revision.only(written, names.split(',').list()) catch e {
     fail match e {
       Mistake(mistake) => bad_dance(file, mistake)
       BadName(:unknown(name)) => Failure.bad_input("{file.text()}: no dancer is named \"{name}\"")
@@ -358,7 +359,7 @@ fn rehearse(file: cli.File, options: RehearseOptions) -> Answer {
 
   // `perform` has to read the new text as just the dance that was flown.
   flown = mended.performance.dance.value
-  text = written.rewritten(flown)
+  text = revision.rewritten(written, flown)
   reread = dance.parse(text) catch _ { panic("the new dance can't be read") }
   if not reread.matches(flown) { panic("the new dance isn't the one that was flown") }
 

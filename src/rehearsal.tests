@@ -1,6 +1,7 @@
 // Compares a rehearsal with a plain model of README.md's rules, which writes out each try, reads it
 // and flies it from the start.
 import random
+import ./revision { rewritten }
 
 // A line of choreography, without its time.
 data Line { words: Text, start: Size, end: Size }
@@ -124,7 +125,7 @@ fn expect_as_model(lines: [Line], within: F64?) {
   actual = mend(written, within)
   expect actual.slowings == slowings
   expect actual.performance.dance.matches(performance.dance.value)
-  expect written.rewritten(actual.performance.dance.value) == performance.dance.source.value
+  expect rewritten(written, actual.performance.dance.value) == performance.dance.source.value
   expect actual.performance.performers == performance.performers
 }
 
@@ -148,7 +149,7 @@ test "passages, new times and blame agree with the model" (
 
   slowed = written.retimed(timing)
   expect slowed.matches(dance.parse(plain_text(lines, passages)))
-  expect written.rewritten(slowed) == plain_text(lines, passages)
+  expect rewritten(written, slowed) == plain_text(lines, passages)
 
   starts = passages.map(passage => plain_time(passage.0, passages))
   for time in 0..=slowed.frames {
