@@ -4,7 +4,8 @@ import file_details { metadata, resolve_link }
 import io
 import parallel
 import system
-import ./dance { Dance, Mistake }
+import ./choreography { Choreography, Mistake }
+import ./dance { Dance }
 import ./device { Phases }
 import ./performance { Performance }
 import ./recording { Damage, Reader, Writer }
@@ -60,10 +61,10 @@ fn perform(file: cli.File, options: PerformOptions) -> Performance {
   refuse_overlap(file, options.trace, io.is_same_file)
   if options.save is some(saved) { refuse_overlap(saved, options.trace, is_same_output) }
 
-  var choreography = read_dance(file)
+  var choreography = read_choreography(file)
   if options.only is some(names) { choreography = keep_only(names.text(), choreography, file) }
 
-  var performance = Performance(choreography)
+  var performance = Performance(Dance(choreography))
   with_trace(options.trace, add_trace => {
     add_trace(report.trace_header)
     with_output(options.save, save => {
@@ -75,24 +76,24 @@ fn perform(file: cli.File, options: PerformOptions) -> Performance {
   performance
 }
 
-fn read_dance(file: cli.File) -> Dance {
-  claim if succeeds { result.is_as_written() }
+fn read_choreography(file: cli.File) -> Choreography {
+  claim if succeeds { result.is_as_read() }
 
   source = io.read(file.path()) catch e { fail Failure.bad_input(e.unquoted()) }
-  dance.parse(source) catch mistake { fail bad_dance(file, mistake) }
+  Choreography.parse(source) catch mistake { fail bad_choreography(file, mistake) }
 }
 
-fn keep_only(names: Str, written: Dance, file: cli.File) -> Dance {
+fn keep_only(names: Str, written: Choreography, file: cli.File) -> Choreography {
   revision.only(written, names.split(',').list()) catch e {
     fail match e {
-      Mistake(mistake) => bad_dance(file, mistake)
+      Mistake(mistake) => bad_choreography(file, mistake)
       BadName(:unknown(name)) => Failure.bad_input("{file.text()}: no dancer is named \"{name}\"")
       BadName(:empty) => Failure.bad_input("--only has an empty name")
     }
   }
 }
 
-fn bad_dance(file: cli.File, mistake: Mistake) -> Failure {
+fn bad_choreography(file: cli.File, mistake: Mistake) -> Failure {
   :bad_input("{file.text()}: {mistake.message()}")
 }
 
@@ -110,7 +111,7 @@ fn play_live(
   claim identical(performance.dance, old performance.dance)
   claim if succeeds { performance.can_be_judged() }
   claim if succeeds {
-    result == recording.file_of(performance.dance.source, performance.dance_phases())
+    result == recording.file_of(performance.dance.written.source, performance.dance_phases())
   }
 
   // While no mark moves, the phases don't change.
@@ -126,11 +127,11 @@ fn play_live(
   claim if succeeds { play_and_solve.calls.size == Writer.add_frames.calls.size }
 
   var solver = Solver(performance.performers.size)
-  var writer = Writer.begin(performance.dance.value, save)
+  var writer = Writer.begin(performance.dance.written, save)
   var frames = List<Phases>(), next_frames = List<Phases>(), rows = List<u8>()
   solver.solve_batch(performance.dance.value, 0, performance.batch_after(0), edit frames)
   while performance.is_dancing() {
-    invariant writer.has_written(performance.dance.source, performance.phases)
+    invariant writer.has_written(performance.dance.written.source, performance.phases)
     invariant repeat_in_pauses(performance.phases, performance.dance.value, 0, none)
     invariant repeat_in_pauses(
       frames,
@@ -231,7 +232,7 @@ fn play_saved(
 
   claim every contents: List<u8> {
     if succeeds and io.holds(input.name, contents) {
-      contents == recording.file_of(result.dance.source, result.dance_phases())
+      contents == recording.file_of(result.dance.written.source, result.dance_phases())
     }
   }
 
@@ -245,9 +246,9 @@ fn play_saved(
 
   add_trace(report.trace_header)
   var (reader, choreography) = Reader.begin(input)
-  var performance = Performance(choreography), rows = List<u8>()
+  var performance = Performance(Dance(choreography)), rows = List<u8>()
   while performance.is_dancing() {
-    invariant reader.has_read(performance.dance.source, performance.phases)
+    invariant reader.has_read(performance.dance.written.source, performance.phases)
     invariant every contents: List<u8> {
       if io.holds(reader.name(), contents) { reader.is_in(contents) }
     }
@@ -276,7 +277,7 @@ fn check_and_play(take input: io.Reader, add_trace: fn([u8]) fails Failure) -> P
 
   claim every contents: List<u8> {
     if succeeds and io.holds(input.name, contents) {
-      contents == recording.file_of(result.dance.source, result.dance_phases())
+      contents == recording.file_of(result.dance.written.source, result.dance_phases())
     }
   }
 
@@ -285,7 +286,7 @@ fn check_and_play(take input: io.Reader, add_trace: fn([u8]) fails Failure) -> P
   reader.finish()
 
   add_trace(report.trace_header)
-  var performance = Performance(choreography), rows = List<u8>()
+  var performance = Performance(Dance(choreography)), rows = List<u8>()
   while performance.is_dancing() {
     invariant performance.phases == frames[..performance.frames_played]
 
@@ -327,16 +328,16 @@ pub proof fn replay_is_the_same(live: Performance, again: Performance) {
   require live.frames_played <= 1 << 48, again.frames_played <= 1 << 48  // over 8,000 years
   require live.dance.value.is_as_written(), again.dance.value.is_as_written()
   require live.can_be_judged(), again.can_be_judged()
-  require recording.file_of(live.dance.source, live.dance_phases())
-    == recording.file_of(again.dance.source, again.dance_phases())
+  require recording.file_of(live.dance.written.source, live.dance_phases())
+    == recording.file_of(again.dance.written.source, again.dance_phases())
 
   claim identical(again.dance.value, live.dance.value) and again.phases == live.phases
   claim identical(again.performers, live.performers)
 
   recording.file_is_unambiguous(
-    live.dance.source,
+    live.dance.written.source,
     live.dance_phases(),
-    again.dance.source,
+    again.dance.written.source,
     again.dance_phases(),
   )
 }
@@ -346,10 +347,10 @@ fn rehearse(file: cli.File, options: RehearseOptions) -> Answer {
 
   refuse_overlap(file, options.write, io.is_same_file)
 
-  written = read_dance(file)
+  written = read_choreography(file)
   mended = rehearsal.mend(written, options.within) catch e {
     match e {
-      Mistake(mistake) => fail bad_dance(file, mistake)
+      Mistake(mistake) => fail bad_choreography(file, mistake)
       Unmendable(unmendable) => return Answer {
         text: report.unmendable_line(unmendable, written),
         is_flawless: false,
@@ -359,9 +360,9 @@ fn rehearse(file: cli.File, options: RehearseOptions) -> Answer {
 
   // `perform` has to read the new text as just the dance that was flown.
   flown = mended.performance.dance.value
-  text = revision.rewritten(written, flown)
-  reread = dance.parse(text) catch _ { panic("the new dance can't be read") }
-  if not reread.matches(flown) { panic("the new dance isn't the one that was flown") }
+  text = revision.rewritten(flown)
+  reread = Choreography.parse(text) catch _ { panic("the new dance can't be read") }
+  if not flown.matches(reread) { panic("the new dance isn't the one that was flown") }
 
   with_output(options.write, add => add(text))
   Answer { text: report.mended_summary(mended), is_flawless: true }

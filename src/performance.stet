@@ -167,7 +167,7 @@ pub type Performance {
 
   pub readonly phases: ProofOnly<List<Phases>> = proof_only([]),  // every frame that's been played
 }
-  claim @performers.size == @dance.dancers.size
+  claim @performers.size == @dance.routes.size
   claim @latest_frames <= @frames_played <= @dance.frames + linger_frames
   claim @frames_played == @phases.size and @last_sent == @phases.last()
 
@@ -176,19 +176,19 @@ pub type Performance {
 
   // Each performer is what comes of flying its own dancer's crumb through just those frames.
   claim every i, performer in @performers {
-    performer.has_flown(Flight { route: @dance.dancers[i].route, phases: @phases })
+    performer.has_flown(Flight { route: @dance.routes[i], phases: @phases })
   }
 
   claim @poses.size == @performers.size
   claim every i, poses in @poses {
     poses.size == @latest_frames
-      and are_last_poses(poses, Flight { route: @dance.dancers[i].route, phases: @phases })
+      and are_last_poses(poses, Flight { route: @dance.routes[i], phases: @phases })
   }
 
 pub spec fn Performance.flight(self, performer: Int) -> Flight {
   require 0 <= performer < @performers.size
 
-  Flight { route: @dance.dancers[performer].route, phases: @phases }
+  Flight { route: @dance.routes[performer], phases: @phases }
 }
 
 // The dance's own frames, as far as they've been played.
@@ -198,14 +198,14 @@ pub spec fn Performance.dance_phases(self) -> [Phases] { @phases.first_items(@da
 pub fn Performance.new(take dance: Dance) -> Performance {
   claim identical(result.dance.value, dance) and result.phases == []
 
-  performers = dance.dancers.map(dancer => Performer(dancer.route))
+  performers = dance.routes.map(route => Performer(route))
   poses = List.filled(performers.size, List<Pose>())
   Performance { dance: Frozen.of(dance), performers, poses }
 }
 
 // Carries on with a retimed dance, which has had the same marks so far.
 pub fn Performance.switch_to(edit self, take retimed: Dance) {
-  proved require retimed.has_moves_of(@dance.value)
+  proved require retimed.has_dancers_of(@dance.value)
   require @frames_played < retimed.frames
 
   claim identical(@dance.value, retimed) and @phases == old @phases
@@ -215,19 +215,19 @@ pub fn Performance.switch_to(edit self, take retimed: Dance) {
     }
   }
 
-  for i, dancer in retimed.dancers {
+  for i, route in retimed.routes {
     invariant every k in 0..i {
-      switched = Flight { route: retimed.dancers[k].route, phases: @phases }
+      switched = Flight { route: retimed.routes[k], phases: @phases }
       @flight(k).went_as(switched) and every time in 0..=@frames_played {
         @flight(k).up_to(time).went_as(switched.up_to(time))
       }
     }
 
-    if not dancer.route.agrees_until(@dance.dancers[i].route, @frames_played) {
+    if not route.agrees_until(@dance.routes[i], @frames_played) {
       panic("retiming changed a frame that had been played")
     }
 
-    proof ignores_later_marks(@flight(i), Flight { route: dancer.route, phases: @phases })
+    proof ignores_later_marks(@flight(i), Flight { route, phases: @phases })
   }
 
   @dance = Frozen.of(retimed)
@@ -307,7 +307,7 @@ fn Performance.send(edit self, frames: [Phases]) {
   claim identical(@dance, old @dance)
 
   tracks = duet.fly_all(@performers.map(performer => performer.crumb), frames)
-  (dancers, played) = (@dance.dancers[..], @frames_played)
+  (routes, played) = (@dance.routes[..], @frames_played)
   all: ProofOnly<List<Phases>> = proof_only(@phases + frames)
   prove all[..played] == @phases and all[played..] == frames
   for edit poses in @poses {
@@ -318,8 +318,7 @@ fn Performance.send(edit self, frames: [Phases]) {
   edit performers = @performers[..]
   edit poses = @poses[..]
   parallel.each_index(performers.size, i => {
-    route = dancers[i].route
-    performers[i].follow(tracks[i], route, played, edit poses[i], all)
+    performers[i].follow(tracks[i], routes[i], played, edit poses[i], all)
   })
 
   @phases = all

@@ -1,15 +1,16 @@
 import random
+import ./dance { read_dance }
 import ./original
 import ./solver { Solver }
 
-fn solved(choreography: Dance) -> List<Phases> {
-  var solver = Solver(choreography.dancers.size), frames = List<Phases>()
-  solver.solve_batch(choreography, 0, choreography.frames, edit frames)
+fn solved(dance: Dance) -> List<Phases> {
+  var solver = Solver(dance.routes.size), frames = List<Phases>()
+  solver.solve_batch(dance, 0, dance.frames, edit frames)
   frames
 }
 
 fn fates_of(choreography: Str) -> List<Fate> {
-  var performance = Performance(dance.parse(choreography))
+  var performance = Performance(read_dance(choreography))
   performance.play(solved(performance.dance.value))
   while not performance.is_over() { performance.linger() }
 
@@ -67,7 +68,7 @@ test "a crumb that's still dropping when the dance ends goes on to fall" {
 }
 
 test "crumbs follow the phases that are played, and not the choreography" {
-  var performance = Performance(dance.parse("dancer A at 40 0 0\nhold 250ms"))
+  var performance = Performance(read_dance("dancer A at 40 0 0\nhold 250ms"))
   var solver = Solver(1)
   elsewhere = solver.solve([Point { x: -40.0, y: 30.0, z: 0.0 }])
   while performance.is_dancing() { performance.play([elsewhere]) }
@@ -75,7 +76,7 @@ test "crumbs follow the phases that are played, and not the choreography" {
 }
 
 test "crumbs fly exactly as in the original, while they hold, drop and lie on the floor" {
-  var performance = Performance(dance.parse("""
+  var performance = Performance(read_dance("""
     dancer A at 0 30 0
       circle 20 around 0 0 rising 2 in 90ms
     dancer B at -30 -20 -100
@@ -107,7 +108,7 @@ test "crumbs fly exactly as in the original, while they hold, drop and lie on th
 }
 
 test "after the dance, crumbs fly as in the original, with the last frame's phases and marks" {
-  var performance = Performance(dance.parse("""
+  var performance = Performance(read_dance("""
     dancer A at 0 30 0
       dash to 2 30 1 in 20ms
     dancer B at -30 -20 0

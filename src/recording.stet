@@ -14,7 +14,7 @@ part proofs/recording
 import crc
 import io
 import system
-import ./dance { Dance }
+import ./choreography { Choreography }
 import ./device { Phase, Phases, transducer_count }
 
 const signature: [u8] = "CRUMBS\0\u{1}".bytes
@@ -78,7 +78,7 @@ pub spec fn Writer.has_written(self, source: Str, frames: [Phases]) -> Bool {
   @written == body_of(source, frames)
 }
 
-pub fn Writer.begin<E>(choreography: Dance, add: fn([u8]) fails E) -> Writer {
+pub fn Writer.begin<E>(choreography: Choreography, add: fn([u8]) fails E) -> Writer {
   claim if succeeds { result.written == body_of(choreography.source, []) }
 
   var writer = Writer {}
@@ -133,9 +133,9 @@ pub spec fn is_unread(input: io.Reader) -> Bool {
   input.position() == 0 and input.end == system.no_limit
 }
 
-pub fn Reader.begin(take input: io.Reader) -> (Reader, Dance) {
+pub fn Reader.begin(take input: io.Reader) -> (Reader, Choreography) {
   claim if succeeds {
-    result.0.has_read(result.1.source, []) and result.1.is_as_written()
+    result.0.has_read(result.1.source, []) and result.1.is_as_read()
   }
 
   claim if succeeds { result.0.name() == input.name }
@@ -149,7 +149,7 @@ pub fn Reader.begin(take input: io.Reader) -> (Reader, Dance) {
 
   size = Size.of(reader.read(8).load_le64(0)) else fail Damage.bad_choreography
   source = reader.read(size)
-  choreography = dance.parse(source) catch _ { fail Damage.bad_choreography }
+  choreography = Choreography.parse(source) catch _ { fail Damage.bad_choreography }
   (reader, choreography)
 }
 

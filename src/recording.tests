@@ -13,7 +13,7 @@ fn frames_from(seed: u64) -> List<Phases> {
 
 fn written(frames: [Phases]) -> List<u8> {
   var bytes = List<u8>()
-  var writer = Writer.begin(dance.parse(two_frames), part => bytes.extend(part))
+  var writer = Writer.begin(Choreography.parse(two_frames), part => bytes.extend(part))
   writer.add_frames(frames, part => bytes.extend(part))
   _ = writer.finish(part => bytes.extend(part))
   bytes

@@ -1,5 +1,6 @@
 // Slows a dance, a passage at a time, until nobody slips. README.md gives the rules.
 import parallel
+import ./choreography { Choreography }
 import ./dance { Dance }
 import ./device { Phases }
 import ./performance { Performance }
@@ -21,7 +22,7 @@ pub data Unmendable { passage: Passage?, slip: Slip }
 
 // Slowing a passage changes nothing before it. So the blame never moves back to an earlier one, and
 // the next try can resume from just before the passage.
-pub fn mend(written: Dance, within: F64?) -> Mended {
+pub fn mend(written: Choreography, within: F64?) -> Mended {
   claim if succeeds {
     result.performance.dance.value.is_retiming_of(written, result.timing)
   }
@@ -35,7 +36,7 @@ pub fn mend(written: Dance, within: F64?) -> Mended {
   passages = written.passages()
   var timing = Timing(), first_slips = List<Slip>()  // one for each slowed passage
   var checkpoint = Stage {
-    performance: Performance(written.retimed(timing)),
+    performance: Performance(Dance.retimed(written, timing)),
     solver: Solver(written.dancers.size),
   }
 
@@ -60,7 +61,7 @@ pub fn mend(written: Dance, within: F64?) -> Mended {
     factor = timing.factor_of(blamed)
     timing.slow(blamed, factor.next() else fail Unmendable { passage: blamed, slip })
     if factor is :as_written { first_slips.push(slip) }
-    checkpoint.performance.switch_to(written.retimed(timing))
+    checkpoint.performance.switch_to(Dance.retimed(written, timing))
   }
 }
 

@@ -1,6 +1,7 @@
 // Compares a rehearsal with a plain model of README.md's rules, which writes out each try, reads it
 // and flies it from the start.
 import random
+import ./dance { read_dance }
 import ./revision { rewritten }
 
 // A line of choreography, without its time.
@@ -41,7 +42,7 @@ fn plain_text(lines: [Line], passages: PlainPassages) -> Text {
 }
 
 fn plain_try(text: Str, within: F64?) -> (Performance, Slip?) {
-  var performance = Performance(dance.parse(text)), solver = Solver(performance.performers.size)
+  var performance = Performance(read_dance(text)), solver = Solver(performance.performers.size)
   var sent: Phases? = none
   while not performance.is_over() {
     if performance.is_dancing() {
@@ -112,7 +113,7 @@ fn random_lines(seed: u64, max_cast: Int = 2) -> List<Line> {
 }
 
 fn expect_as_model(lines: [Line], within: F64?) {
-  written = dance.parse(plain_text(lines, []))
+  written = Choreography.parse(plain_text(lines, []))
   (performance, slowings) = plain_mend(lines, within) catch Unmendable(expected) {
     _ = mend(written, within) catch Unmendable(actual) {
       expect actual == expected
@@ -124,8 +125,8 @@ fn expect_as_model(lines: [Line], within: F64?) {
 
   actual = mend(written, within)
   expect actual.slowings == slowings
-  expect actual.performance.dance.matches(performance.dance.value)
-  expect rewritten(written, actual.performance.dance.value) == performance.dance.source.value
+  expect actual.performance.dance.matches(performance.dance.written)
+  expect rewritten(actual.performance.dance.value) == performance.dance.written.source.value
   expect actual.performance.performers == performance.performers
 }
 
@@ -134,7 +135,7 @@ test "passages, new times and blame agree with the model" (
   slowings: List<(u8, Factor)>,
 ) {
   lines = random_lines(seed, max_cast: 6)
-  written = dance.parse(plain_text(lines, []))
+  written = Choreography.parse(plain_text(lines, []))
   actual = written.passages()
   var timing = Timing(), passages = plain_passages(lines)
   if not passages.is_empty() {
@@ -147,9 +148,9 @@ test "passages, new times and blame agree with the model" (
 
   expect actual.map(found => (found.start, found.end, timing.factor_of(found).value())) == passages
 
-  slowed = written.retimed(timing)
-  expect slowed.matches(dance.parse(plain_text(lines, passages)))
-  expect rewritten(written, slowed) == plain_text(lines, passages)
+  slowed = Dance.retimed(written, timing)
+  expect slowed.matches(Choreography.parse(plain_text(lines, passages)))
+  expect rewritten(slowed) == plain_text(lines, passages)
 
   starts = passages.map(passage => plain_time(passage.0, passages))
   for time in 0..=slowed.frames {

@@ -1,6 +1,6 @@
 // Puts a performance or a rehearsal into words.
 import unicode
-import ./dance { Dance }
+import ./choreography { Choreography }
 import ./device
 import ./flight { Flight }
 import ./performance { Fate, Performance, Performer }
@@ -21,19 +21,19 @@ pub fn summary(performance: Performance) -> Text {
 
 // Returns each dancer's name, and what became of its crumb.
 fn cast_rows(performance: Performance) -> List<List<Text>> {
-  claim result.size == performance.dance.dancers.size
+  claim result.size == performance.dance.routes.size
   claim every i, row in result {
-    tells_of(row, performance.dance.dancers[i].name, performance.flight(i))
+    tells_of(row, performance.dance.routes[i].dancer.name, performance.flight(i))
   }
 
   var rows = List<List<Text>>()
   for i, performer in performance.performers {
     row: List<Text> = [
-      performance.dance.dancers[i].name,
+      performance.dance.routes[i].dancer.name,
       verdict(performer.fate),
       details(performer),
     ]
-    prove tells_of(row, performance.dance.dancers[i].name, performance.flight(i))
+    prove tells_of(row, performance.dance.routes[i].dancer.name, performance.flight(i))
 
     rows.push(row)
   }
@@ -79,25 +79,25 @@ pub fn mended_summary(mended: Mended) -> Text {
 
   var lines = ""
   for slowing in mended.slowings {
-    cause = slip_details(slowing.slip, mended.performance.dance.value)
+    cause = slip_details(slowing.slip, mended.performance.dance.written)
     lines.add("Slowed {times(slowing.passage)} by {slowing.factor.value()}: {cause}.\n")
   }
 
   lines + summary(mended.performance)
 }
 
-pub fn unmendable_line(unmendable: Unmendable, dance: Dance) -> Text {
+pub fn unmendable_line(unmendable: Unmendable, written: Choreography) -> Text {
   place = if unmendable.passage is some(passage) { times(passage) } else { "the opening" }
-  "Can't mend {place}: {slip_details(unmendable.slip, dance)}.\n"
+  "Can't mend {place}: {slip_details(unmendable.slip, written)}.\n"
 }
 
 fn times(passage: Passage) -> Text { "{seconds(passage.start)} s to {seconds(passage.end)} s" }
 
-fn slip_details(slip: Slip, dance: Dance) -> Text {
+fn slip_details(slip: Slip, written: Choreography) -> Text {
   when = if slip.has_finished { "after" } else { "on" }
-  slipped = "{dance.dancers[slip.dancer].name} slipped {when} line {slip.line}"
+  slipped = "{written.dancers[slip.dancer].name} slipped {when} line {slip.line}"
   some(neighbor) = slip.neighbor else return slipped
-  "{slipped}, {neighbor.printed_distance()} mm from {dance.dancers[neighbor.dancer].name}"
+  "{slipped}, {neighbor.printed_distance()} mm from {written.dancers[neighbor.dancer].name}"
 }
 
 pub const trace_header = "seconds,dancer,x,y,z,miss,state\n"
@@ -106,7 +106,7 @@ pub const trace_header = "seconds,dancer,x,y,z,miss,state\n"
 // needs quoting.
 pub simd fn trace_rows(performance: Performance, edit rows: List<u8>) {
   rows.clear()
-  labels = performance.dance.dancers.map(dancer => ",{dancer.name}")
+  labels = performance.dance.routes.map(route => ",{route.dancer.name}")
   for frame in 0..performance.latest_frames {
     time = seconds(performance.frames_played - performance.latest_frames + frame + 1)
     for i, label in labels {

@@ -1,3 +1,4 @@
+import ./dance { read_dance }
 import ./device { Phases }
 
 fn expect_plain_text(length: F64) {
@@ -23,8 +24,7 @@ test "every group of four digits is right, on both sides of the point" {
 }
 
 test "a trace has the latest batch's rows, frame by frame" {
-  var performance =
-    Performance(dance.parse("dancer Zoë at 0 -5 0\nhold 9ms\ndancer B at 30 0 -100"))
+  var performance = Performance(read_dance("dancer Zoë at 0 -5 0\nhold 9ms\ndancer B at 30 0 -100"))
   var rows = List<u8>(), expected = ""
   for count in [4, 3] {
     performance.play(List<Phases>.filled(count, [7; 512]))

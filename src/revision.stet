@@ -1,16 +1,17 @@
 // Makes new choreography from old, for `--only` and for `rehearse --write`. Some lines are deleted
 // or given new times, and every other byte stays.
+import ./choreography { Choreography }
 import ./dance { Dance }
+import ./dancer { Length }
 import ./device
-import ./route { Length }
 
 // What can be wrong with a list of dancers' names.
 pub type BadName = unknown(Text) | empty
 
 // Deletes every other dancer. They're deleted from the text, since that's what a recording holds
 // and a replay reads.
-pub fn only(written: Dance, names: [Str]) -> Dance {
-  claim if succeeds { result.is_as_written() }
+pub fn only(written: Choreography, names: [Str]) -> Choreography {
+  claim if succeeds { result.is_as_read() }
 
   // No name is passed over.
   spec are_known = every name in names {
@@ -21,7 +22,7 @@ pub fn only(written: Dance, names: [Str]) -> Dance {
 
   // Naming every dancer changes nothing.
   spec names_all = every dancer in written.dancers { names.has(dancer.name) }
-  claim if written.is_as_written() and are_known and names_all {
+  claim if written.is_as_read() and are_known and names_all {
     succeeds and identical(result, written)
   }
 
@@ -35,23 +36,23 @@ pub fn only(written: Dance, names: [Str]) -> Dance {
   var changes = List<(Int, Change)>()
   for dancer in written.dancers {
     if wanted.has(dancer.name) { continue }
-    for line in dancer.lines.value { changes.push((line, :delete)) }
+    for line in dancer.lines { changes.push((line, :delete)) }
   }
 
-  dance.parse(revised(written.source, changes))
+  Choreography.parse(revised(written.source, changes))
 }
 
-// Returns the choreography with the times of a retimed dance.
-pub fn rewritten(written: Dance, retimed: Dance) -> Text {
+// Returns a retimed dance's choreography, with the new times in place of the written ones.
+pub fn rewritten(retimed: Dance) -> Text {
   var changes = List<(Int, Change)>()
-  for i, dancer in written.dancers {
-    for number, line in dancer.lines.value[1..] {
-      frames = retimed.dancers[i].route.length_of(number)
-      if frames != dancer.route.length_of(number) { changes.push((line, :retime(frames))) }
+  for route in retimed.routes {
+    for number, line in route.dancer.lines[1..] {
+      frames = route.length_of(number)
+      if frames != route.dancer.length_of(number) { changes.push((line, :retime(frames))) }
     }
   }
 
-  revised(written.source, changes)
+  revised(retimed.written.source, changes)
 }
 
 type Change = delete | retime(Length)

@@ -1,8 +1,8 @@
-import ./dance { Mistake, every_move, parse }
+import ./choreography { Mistake, every_move }
 import ./timing { Factor, Timing }
 
 test "retiming rewrites the times that changed, and no other byte" {
-  written = parse(
+  written = Choreography.parse(
     "\u{feff}# 1s\r\ndancer Zoë at 0 0 0\r\n\thold 0.1s\n\n"
       + "  glide to 1 0 0 in\t0.01s \t# in 0.01s # é\r\n"
       + "  dash to 2 0 0 in 1s\r\n"
@@ -10,11 +10,11 @@ test "retiming rewrites the times that changed, and no other byte" {
   )
 
   var timing = Timing()
-  expect written.retimed(timing) == written
-  expect rewritten(written, written) == written.source.value
+  expect Dance.retimed(written, timing) == Dance(written)
+  expect rewritten(Dance(written)) == written.source.value
 
   timing.slow(written.passages()[0], :threefold)
-  expect rewritten(written, written.retimed(timing))
+  expect rewritten(Dance.retimed(written, timing))
     == "\u{feff}# 1s\r\ndancer Zoë at 0 0 0\r\n\thold 0.1s\n\n"
       + "  glide to 1 0 0 in\t30ms \t# in 0.01s # é\r\n"
       + "  dash to 2 0 0 in 1s\r\n"
@@ -22,20 +22,20 @@ test "retiming rewrites the times that changed, and no other byte" {
 }
 
 test "a retimed dance is what its new choreography reads as" (factors: [Factor; 4]) {
-  written = parse(every_move)
+  written = Choreography.parse(every_move)
   passages = written.passages()
   expect passages.size == 4
 
   var timing = Timing()
   for i, passage in passages { timing.slow(passage, factors[i]) }
 
-  slowed = written.retimed(timing)
-  expect parse(rewritten(written, slowed)).matches(slowed)
-  expect written.matches(slowed) == factors.all(factor => factor is :as_written)
+  slowed = Dance.retimed(written, timing)
+  expect slowed.matches(Choreography.parse(rewritten(slowed)))
+  expect slowed.matches(written) == factors.all(factor => factor is :as_written)
 }
 
 test "leaving dancers out deletes their lines, and no other byte" {
-  written = parse(
+  written = Choreography.parse(
     "\u{feff}dancer Zoë at 0 0 0 # é\r\n\thold 2s\r\n\r\n# dancer Bo\n"
       + "dancer hold at 50 0 0\n  # wait\n  hold 3ms # dancer Zoë\n"
       + "dancer Bo at 0 50 0\nhold 1ms"
@@ -50,7 +50,7 @@ test "leaving dancers out deletes their lines, and no other byte" {
 }
 
 test "a name has to be a dancer's, whole and exactly" {
-  written = parse(every_move)
+  written = Choreography.parse(every_move)
   name = each("bo", "B", "Bob", " Bo", "Zoe", "Zoe\u{308}")
   expect only(written, ["Bo", name, "Cy"]) fails BadName.unknown(name)
   expect only(written, ["", name]) fails BadName.unknown(name)
@@ -90,7 +90,7 @@ test "the named dancers dance as if no others had been written" (
   }
 
   if parts.all(part => part.moves.is_empty()) { return }
-  written = parse(choreography_of(parts))
+  written = Choreography.parse(choreography_of(parts))
   names = picks.map(pick => parts[Int(pick) % parts.size].role.name)
   named = parts.filter(part => names.has(part.role.name))
   if named.all(part => part.moves.is_empty()) {
@@ -98,9 +98,9 @@ test "the named dancers dance as if no others had been written" (
     return
   }
 
-  (actual, expected) = (only(written, names), parse(choreography_of(named)))
+  (actual, expected) = (only(written, names), Choreography.parse(choreography_of(named)))
   expect actual.frames == expected.frames
-  expect actual.dancers.map(dancer => (dancer.name, dancer.route))
-    == expected.dancers.map(dancer => (dancer.name, dancer.route))
+  expect actual.dancers.map(dancer => (dancer.name, dancer.moves, dancer.cues, dancer.end))
+    == expected.dancers.map(dancer => (dancer.name, dancer.moves, dancer.cues, dancer.end))
   if named.size == parts.size { expect actual == written }
 }

@@ -1,39 +1,51 @@
-// The route that a dancer is meant to follow, as a mark for each frame.
-import ./move { Move, MoveKind, is_on_stage }
+// The route that a dancer is meant to follow at some timing, as a mark for each frame.
+import ./dancer { Dancer, Length }
 import ./sound { Point }
-import ./timing { Passage, Timing, keeps_apart }
+import ./timing { Timing, keeps_apart }
 
-pub type Refusal = off_stage | too_long
-
-pub type Length = Size where it >= 1
-
-// A rehearsal retimes a route for every try. So the tries share its lists, and a time is only
-// worked out when it's needed.
+// A rehearsal makes a route for every try. So the tries share the dancer, and a cue is only retimed
+// when it's needed.
 pub type Route {
-  moves: Frozen<List<Move>>,
-
-  // When each move starts, and then when the last one ends, before any slowing.
-  written_cues: Frozen<List<Size>>,
-  timing: Frozen<Timing>,
-
-  pub readonly end: Point,
-  written_end: Point,  // the last place that was written, which `end` can miss by a rounding error
-  pub readonly frames: Size = 0,  // how long it takes to reach the end
+  pub readonly dancer: Frozen<Dancer>,
+  pub readonly timing: Frozen<Timing>,
+  pub readonly frames: Size,  // how long it takes to reach the end
 }
   // The moves follow each other with no gap, and fill the route's time.
-  claim @written_cues.size == @moves.size + 1
-  claim @written_cues[0] == 0 and @cue_at(0) == 0 and @cue_at(@move_count()) == @frames
+  claim @cue_at(0) == 0 and @cue_at(@move_count()) == @frames
   claim every j in 0..=@move_count() {
-    every i in 0..j {
-      @written_cues[i] < @written_cues[j] and @cue_at(i) < @cue_at(j)
-    }
+    every i in 0..j { @cue_at(i) < @cue_at(j) }
   }
+
+// Returns the route at the dancer's written times.
+pub fn Route.new(dancer: Frozen<Dancer>) -> Route {
+  Route { dancer, timing: Frozen.of(Timing()), frames: dancer.frames() }
+}
+
+// Returns the route with each start and end where the timing puts it, or none if that gives too
+// many frames to count.
+pub fn Route.retimed(dancer: Frozen<Dancer>, timing: Frozen<Timing>) -> Route? {
+  claim if result is some(route) {
+    identical(route.dancer.value, dancer.value)
+      and every number, cue in dancer.cues { route.cue_at(number) == timing.retimed(cue) }
+  }
+
+  prove every a: Int, b: Int {
+    if a < b { timing.retimed(a) < timing.retimed(b) }
+  } by {
+    keeps_apart(timing.value, a, b)
+  }
+
+  proof keeps_apart(timing.value, 0, 0)
+  Route { dancer, timing, frames: try Size.of(timing.retime(dancer.frames())) }
+}
+
+pub fn Route.move_count(self) -> Size { @dancer.moves.size }
 
 // When a move starts. The number after the last move's gives the route's end.
 pub spec fn Route.cue_at(self, number: Int) -> Int {
   require 0 <= number <= @move_count()
 
-  @timing.retimed(@written_cues[number])
+  @timing.retimed(@dancer.cues[number])
 }
 
 fn Route.cue(self, number: Size) -> Size {
@@ -41,7 +53,7 @@ fn Route.cue(self, number: Size) -> Size {
 
   claim result == @cue_at(number)
 
-  @timing.retime(@written_cues[number])
+  @timing.retime(@dancer.cues[number])
 }
 
 // Returns how many cues have come by a frame, including one that's at it.
@@ -63,46 +75,6 @@ fn Route.cues_until(self, frame: Size) -> Size {
   passed
 }
 
-pub fn Route.move_count(self) -> Size { @moves.size }
-
-pub fn Route.new(start: Point) -> Route {
-  if not is_on_stage(start) { fail Refusal.off_stage }
-  Route {
-    moves: Frozen.of(List<Move>()),
-    written_cues: Frozen.of(List<Size>.filled(1, 0)),
-    timing: Frozen.of(Timing()),
-    end: start,
-    written_end: start,
-  }
-}
-
-pub fn Route.add(edit self, kind: MoveKind, frames: Length) {
-  require @timing.slowed.is_empty()
-
-  move = Move { from: @end, kind, is_pause: kind.is_pause_from(@written_end) }
-  if not move.stays_on_stage() { fail Refusal.off_stage }
-  total = Size.of(@frames + frames) else fail Refusal.too_long
-
-  @moves.edit_value(moves => moves.push(move))
-  @written_cues.edit_value(cues => cues.push(total))
-  @end = move.mark(1.0)
-  @frames = total
-  match kind {
-    :glide(to) | :dash(to) => @written_end = to
-    :circle(_) | :hold => if not move.is_pause { @written_end = @end }
-  }
-}
-
-// One dancer's moves never overlap, so each glide, dash and circle is a passage of its own.
-pub fn Route.passages(self) -> List<Passage> {
-  var passages = List<Passage>()
-  for i, move in @moves.value {
-    if move.kind is not :hold { passages.push(Passage { start: @cue(i), end: @cue(i + 1) }) }
-  }
-
-  passages
-}
-
 // Moves are counted from 0, holds included.
 pub fn Route.length_of(self, number: Size) -> Length {
   require number < @move_count()
@@ -119,60 +91,35 @@ pub fn Route.moves_begun_before(self, frame: Length) -> Size {
 pub fn Route.pauses_in(self, frame: Length) -> Bool {
   claim result == @is_paused_at(frame)
 
-  frame > @frames or @moves.value[@moves_begun_before(frame) - 1].is_pause
+  frame > @frames or @dancer.moves[@moves_begun_before(frame) - 1].is_pause
 }
 
 pub spec fn Route.is_paused_at(self, frame: Int) -> Bool {
   opaque
-  every number, move in @moves.value {
+  every number, move in @dancer.moves {
     if @covers(number, frame - 1) { move.is_pause }
   }
 }
 
-// Whether two routes differ in nothing but how they're slowed.
-pub spec fn Route.has_moves_of(self, other: Route) -> Bool {
-  identical(@moves.value, other.moves.value)
-    and identical(@end, other.end)
-    and @written_cues.value == other.written_cues.value
-}
-
-// Whether two routes have the same moves at the same times, whether or not they were written so.
-pub fn Route.matches(self, other: Route) -> Bool {
-  @moves == other.moves
-    and @end == other.end
-    and every number in 0..=@move_count() { @cue(number) == other.cue(number) }
-}
-
-// Returns the same moves, with each start and end where the timing puts it.
-pub fn Route.retimed(self, timing: Frozen<Timing>) -> Route {
-  require @timing.slowed.is_empty()
-
-  claim if succeeds { result.has_moves_of(self) }
-  claim if succeeds {
-    every number in 0..=@move_count() { result.cue_at(number) == timing.retimed(@cue_at(number)) }
-  }
-
-  prove every a: Int, b: Int {
-    if a < b { timing.retimed(a) < timing.retimed(b) }
-  } by {
-    keeps_apart(timing.value, a, b)
-  }
-
-  proof keeps_apart(timing.value, 0, 0)
-  frames = Size.of(timing.retime(@frames)) else fail Refusal.too_long
-  Route { ..self, timing, frames }
+// Whether a dancer was written with this route's name, lines, moves and times.
+pub fn Route.matches(self, other: Dancer) -> Bool {
+  @dancer.name == other.name
+    and @dancer.lines == other.lines
+    and @dancer.moves == other.moves
+    and @dancer.end == other.end
+    and every number, cue in other.cues { @cue(number) == cue }
 }
 
 // Whether a route with the same moves is sure to have the same marks, up to and including a frame.
 pub fn Route.agrees_until(self, other: Route, frame: Size) -> Bool {
-  proved require @has_moves_of(other)
+  proved require identical(@dancer.value, other.dancer.value)
 
   claim if result {
     every time in 0..=frame { identical(@mark_at(time), other.mark_at(time)) }
   }
 
   number = @cues_until(frame) - 1
-  @timing.agrees_until(other.timing.value, @written_cues[number])
+  @timing.agrees_until(other.timing.value, @dancer.cues[number])
     and @agrees_in_move(other, number, frame)
 }
 
@@ -183,7 +130,7 @@ fn Route.agrees_in_move(self, other: Route, number: Size, frame: Size) -> Bool {
 
   if number == @move_count() or @cue(number + 1) == other.cue(number + 1) { return true }
   if other.cue(number + 1) <= frame { return false }
-  if @moves.value[number].kind is :hold { return true }
+  if @dancer.moves[number].kind is :hold { return true }
 
   // A move has made no progress as it starts, but the prover doesn't know that 0 / n is always 0.
   @cue(number) == frame
@@ -193,8 +140,9 @@ fn Route.agrees_in_move(self, other: Route, number: Size, frame: Size) -> Bool {
 // A frame's mark comes from the move that the frame falls in.
 pub spec fn Route.mark_at(self, frame: Int) -> Point {
   opaque
-  number = range_list(0, @moves.value.size).find_where(i => @covers(i, frame)) else return @end
-  @moves.value[number].mark_at(frame - @cue_at(number), @cue_at(number + 1) - @cue_at(number))
+  number =
+    range_list(0, @dancer.moves.size).find_where(i => @covers(i, frame)) else return @dancer.end
+  @dancer.moves[number].mark_at(frame - @cue_at(number), @cue_at(number + 1) - @cue_at(number))
 }
 
 spec fn Route.covers(self, number: Int, frame: Int) -> Bool {
@@ -206,9 +154,9 @@ spec fn Route.covers(self, number: Int, frame: Int) -> Bool {
 pub fn Route.mark(self, frame: Size) -> Point {
   claim identical(result, @mark_at(frame))
 
-  if frame >= @frames { return @end }
+  if frame >= @frames { return @dancer.end }
   number = @move_covering(frame)
-  @moves.value[number].mark(F64(frame - @cue(number)) / F64(@length_of(number)))
+  @dancer.moves[number].mark(F64(frame - @cue(number)) / F64(@length_of(number)))
 }
 
 // Returns the number of the move that a frame falls in.
@@ -219,7 +167,7 @@ fn Route.move_covering(self, frame: Size) -> Size {
   spec end = @cue_at(result + 1)
   claim @covers(result, frame)
   claim every at in start..end {
-    identical(@mark_at(at), @moves.value[result].mark_at(at - start, end - start))
+    identical(@mark_at(at), @dancer.moves[result].mark_at(at - start, end - start))
   }
 
   @cues_until(frame) - 1
@@ -234,9 +182,9 @@ pub fn Route.fill_marks(self, first: Size, edit marks: [Point]) {
     number = @move_covering(first + done)
     (elapsed, length) = (first + done - @cue(number), @length_of(number))
     end = min(marks.size, done + length - elapsed)
-    @moves.value[number].fill_marks(elapsed, length, edit marks[done..end])
+    @dancer.moves[number].fill_marks(elapsed, length, edit marks[done..end])
     done = end
   }
 
-  marks[done..].fill(@end)
+  marks[done..].fill(@dancer.end)
 }

@@ -1,17 +1,19 @@
 import random
 import vectors { vec3 }
-import ./move { circle }
-import ./timing { Factor }
+import ./dancer { dancer_at }
+import ./move { MoveKind, circle }
+import ./timing { Factor, Passage }
 
 fn is_at(mark: Point, x: F64, y: F64, z: F64) -> Bool { (mark - vec3(x, y, z)).length() < 1e-9 }
 
 test "moves follow each other, and the dancer then waits at the end" {
-  var route = Route(vec3(0.0, 0.0, 0.0))
-  route.add(:hold, 10)
-  route.add(:dash(vec3(20.0, 0.0, 0.0)), 20)
-  route.add(:glide(vec3(20.0, 0.0, 10.0)), 100)
-  route.add(circle(0.0, 0.0, 180.0, rise: -4.0), 50)
+  var dancer = dancer_at(vec3(0.0, 0.0, 0.0))
+  dancer.add(:hold, 10, line: 2)
+  dancer.add(:dash(vec3(20.0, 0.0, 0.0)), 20, line: 2)
+  dancer.add(:glide(vec3(20.0, 0.0, 10.0)), 100, line: 2)
+  dancer.add(circle(0.0, 0.0, 180.0, rise: -4.0), 50, line: 2)
 
+  route = Route(Frozen.of(dancer))
   expect route.frames == 180
   expect is_at(route.mark(each(0, 9, 10)), 0.0, 0.0, 0.0)
   expect is_at(route.mark(11), 1.0, 0.0, 0.0)
@@ -22,36 +24,8 @@ test "moves follow each other, and the dancer then waits at the end" {
   expect is_at(route.mark(each(180, 5000)), -20.0, 0.0, 6.0)
 }
 
-test "a route can't begin or end off the stage" {
-  outside = each(vec3(80.1, 0.0, 0.0), vec3(0.0, -80.1, 0.0), vec3(0.0, 0.0, 100.1))
-  expect Route(outside) fails :off_stage
-
-  var route = Route(vec3(80.0, -80.0, 100.0))
-  expect route.add(each(MoveKind.glide(outside), MoveKind.dash(outside)), 10) fails :off_stage
-}
-
-test "a circle is judged by the arc that it covers" {
-  var route = Route(vec3(60.0, -30.0, 0.0))
-  expect route.add(circle(60.0, 0.0, 180.0), 10) fails :off_stage
-  expect route.add(circle(60.0, 0.0, -360.0), 10) fails :off_stage
-  expect route.add(circle(60.0, 0.0, -180.0, rise: 101.0), 10) fails :off_stage
-  expect route.add(circle(60.0, 0.0, each(1e300, F64.nan())), 10) fails :off_stage
-  expect route.add(circle(60.0, 0.0, -180.0), 10) succeeds
-}
-
-test "a circle may touch the edge" {
-  var route = Route(vec3(80.0, 0.0, 0.0))
-  expect route.add(circle(0.0, 0.0, 720.0), 10) succeeds
-}
-
-test "a route whose frames can't be counted is refused" {
-  var route = Route(vec3(0.0, 0.0, 0.0))
-  route.add(:hold, 1 << 56)
-  expect route.add(:hold, 1) fails :too_long
-}
-
 test "a run of marks is exactly those of each frame" (seed: u64, first: u8, count: u8) {
-  var rng = random.new(seed), route = Route(vec3(10.0, -3.0, 1.0))
+  var rng = random.new(seed), dancer = dancer_at(vec3(10.0, -3.0, 1.0))
   for _ in 0..rng.below(16) {
     to = vec3(rng.float(), rng.float(), rng.float()) * 5.0
     kind: MoveKind = match rng.below(4) {
@@ -61,9 +35,10 @@ test "a run of marks is exactly those of each frame" (seed: u64, first: u8, coun
       else => circle(0.0, 0.0, (rng.float() - 0.5) * F64(10).powi(rng.below(13)), rise: to.z)
     }
 
-    route.add(kind, 1 + rng.below(40))
+    dancer.add(kind, 1 + rng.below(40), line: 2)
   }
 
+  route = Route(Frozen.of(dancer))
   var marks = List.filled(count, vec3(0.0, 0.0, 0.0))
   route.fill_marks(first, edit marks)
   expect marks == List.filled_by(count, i => route.mark(first + i))
@@ -71,12 +46,12 @@ test "a run of marks is exactly those of each frame" (seed: u64, first: u8, coun
 
 // A hold and then a dash. The hold is slowed as if another dancer were moving meanwhile.
 fn paced(wait: Factor, dash: Factor) -> Route {
-  var route = Route(vec3(0.0, 0.0, 0.0)), timing = Timing()
-  route.add(:hold, 10)
-  route.add(:dash(vec3(20.0, 0.0, 0.0)), 5)
+  var dancer = dancer_at(vec3(0.0, 0.0, 0.0)), timing = Timing()
+  dancer.add(:hold, 10, line: 2)
+  dancer.add(:dash(vec3(20.0, 0.0, 0.0)), 5, line: 2)
   timing.slow(Passage { start: 0, end: 10 }, wait)
   timing.slow(Passage { start: 10, end: 15 }, dash)
-  route.retimed(Frozen.of(timing))
+  Route.retimed(Frozen.of(dancer), Frozen.of(timing)) else panic("too long")
 }
 
 test "two pacings of a route agree until a change could show" {

@@ -1,7 +1,7 @@
 // Finds the first crumb to slip in a rehearsal, and where in the dance that happened.
 import ./dance { Dance }
+import ./dancer { Length }
 import ./performance { Performance, Pose }
-import ./route { Length }
 import ./sound { Point }
 
 pub data Slip {
@@ -52,11 +52,11 @@ fn is_steady(pose: Pose, within: F64?) -> Bool {
 }
 
 fn Slip.new(dance: Dance, dancer: Size, frame: Length) -> Slip {
-  route = dance.dancers[dancer].route
+  route = dance.routes[dancer]
   Slip {
     dancer,
     frame,
-    line: dance.dancers[dancer].lines[route.moves_begun_before(frame)],
+    line: route.dancer.lines[route.moves_begun_before(frame)],
     has_finished: frame > route.frames,
     neighbor: nearest(dance.marks(frame), dancer),
   }

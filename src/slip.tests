@@ -1,10 +1,11 @@
 import vectors { vec3 }
+import ./dance { read_dance }
 import ./device { Phases }
 import ./solver { Solver }
 
 // Returns the dancer and the frame.
 fn first_slip(choreography: Str, within: F64?) -> (Size, Size)? {
-  var performance = Performance(dance.parse(choreography))
+  var performance = Performance(read_dance(choreography))
   var solver = Solver(performance.performers.size), frames = List<Phases>()
   solver.solve_batch(performance.dance.value, 0, performance.dance.frames, edit frames)
   for batch in frames.chunks(4) {
@@ -38,7 +39,7 @@ test "a crumb that's still in its trap only slips if it's beyond the limit" {
 }
 
 test "a slip's line starts before it, and ends at or after it" {
-  duet = dance.parse("dancer A at 0 0 0\nhold 2ms\n# and then\nhold 3ms\ndancer B at 50 0 0")
+  duet = read_dance("dancer A at 0 0 0\nhold 2ms\n# and then\nhold 3ms\ndancer B at 50 0 0")
   (dancer, frame, line, has_finished) = each(
     (0, 1, 2, false),
     (0, 2, 2, false),

@@ -173,13 +173,13 @@ pub fn Solver.solve_batch(
 
   frames.clear()
   frames.reserve(count)
-  var runs = List.filled(dance.dancers.size, [Point.zero(); run_frames])
-  var marks = List.filled(dance.dancers.size, Point.zero())
+  var runs = List.filled(dance.routes.size, [Point.zero(); run_frames])
+  var marks = List.filled(dance.routes.size, Point.zero())
   for n in 0..count {
     invariant frames.size == n and @last_phases == (frames.last() else old @last_phases)
 
     for i, edit run in runs {
-      if n % run_frames == 0 { dance.dancers[i].route.fill_marks(solved + n + 1, edit run) }
+      if n % run_frames == 0 { dance.routes[i].fill_marks(solved + n + 1, edit run) }
       marks[i] = run[n % run_frames]
     }
 

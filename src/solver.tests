@@ -1,6 +1,6 @@
 import random
 import vectors { vec3 }
-import ./dance
+import ./dance { read_dance }
 import ./original
 import ./plain { Spot }
 
@@ -94,7 +94,7 @@ test "many marks get exactly the original's phases" {
 }
 
 test "batches of any size have the phases for each frame's marks" {
-  choreography = dance.parse("""
+  dance = read_dance("""
     dancer A at 0 30 0
       circle 20 around 0 0 in 45ms
     dancer B at -30 -20 0
@@ -104,8 +104,8 @@ test "batches of any size have the phases for each frame's marks" {
 
   var solver = Solver(2), model = Solver(2), frames = List<Phases>(), solved = 0
   for count in [1, 40, 0, 33, 5] {
-    solver.solve_batch(choreography, solved, count, edit frames)
-    expect frames == List.filled_by(count, n => model.solve(choreography.marks(solved + n + 1)))
+    solver.solve_batch(dance, solved, count, edit frames)
+    expect frames == List.filled_by(count, n => model.solve(dance.marks(solved + n + 1)))
     solved += count
   }
 }
@@ -177,7 +177,7 @@ fn dance_of(starts: [Point], beats: [Beat]) -> Dance {
     for beat in beats { text.add("{beat.lines[i]} {beat.frames}ms\n") }
   }
 
-  dance.parse(text)
+  read_dance(text)
 }
 
 test "a pause repeats the frame before it, and the rest is as if it were cut out" (

@@ -1,7 +1,7 @@
 // What `replay` plays, and what it refuses.
 import crc
 import server/scenarios { CommandResult, read_file, run_command, write_file }
-import ../dance
+import ../dance { read_dance }
 import ../main { bytes_of, close_pair, complaint, with_tool }
 import ../recording { Writer }
 import ../solver { Solver }
@@ -30,10 +30,10 @@ test "a replay flies the saved phases, and doesn't solve the dance again" with s
 
 test "an old recording, whose phases change in a pause, replays as it was performed"
     with scenarios {
-  choreography = dance.parse(close_pair)
+  dance = read_dance(close_pair)
   var solver = Solver(2), saved = List<u8>()
-  frames = List.filled_by(10, _ => solver.solve(choreography.marks(0)))
-  var writer = Writer.begin(choreography, part => saved.extend(part))
+  frames = List.filled_by(10, _ => solver.solve(dance.marks(0)))
+  var writer = Writer.begin(dance.written, part => saved.extend(part))
   writer.add_frames(frames, part => saved.extend(part))
   _ = writer.finish(part => saved.extend(part))
 

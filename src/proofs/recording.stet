@@ -3,7 +3,7 @@ part of recording
 
 // The Writer's claims are about what it notes that it wrote. This shows that it's also what `add`
 // is given.
-pub fn collect(choreography: Dance, frames: [Phases]) -> List<u8> {
+pub fn collect(choreography: Choreography, frames: [Phases]) -> List<u8> {
   claim result == file_of(choreography.source, frames)
 
   var bytes = List<u8>()
