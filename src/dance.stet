@@ -71,19 +71,6 @@ pub proof fn retiming_keeps_order(
   keeps_apart(timing, written.dancers[first].cues[m], written.dancers[second].cues[n])
 }
 
-// Whether two dances have the same dancers and moves, however they're slowed.
-pub spec fn Dance.has_dancers_of(self, other: Dance) -> Bool {
-  @routes.size == other.routes.size
-    and every i, route in @routes { identical(route.dancer.value, other.routes[i].dancer.value) }
-}
-
-// Whether some choreography has this dance's dancers, lines, moves and times, whatever its text.
-pub fn Dance.matches(self, other: Choreography) -> Bool {
-  @frames == other.frames
-    and @routes.size == other.dancers.size
-    and every i, route in @routes { route.matches(other.dancers[i].value) }
-}
-
 // Returns where each dancer should be after this many frames.
 pub fn Dance.marks(self, frame: Size) -> List<Point> {
   claim result.size == @routes.size

@@ -5,6 +5,7 @@ import io
 import parallel
 import system
 import ./choreography { Choreography, Mistake }
+import ./comparison { describes }
 import ./dance { Dance }
 import ./device { Phases }
 import ./performance { Performance }
@@ -362,7 +363,7 @@ fn rehearse(file: cli.File, options: RehearseOptions) -> Answer {
   flown = mended.performance.dance.value
   text = revision.rewritten(flown)
   reread = Choreography.parse(text) catch _ { panic("the new dance can't be read") }
-  if not flown.matches(reread) { panic("the new dance isn't the one that was flown") }
+  if not describes(reread, flown) { panic("the new dance isn't the one that was flown") }
 
   with_output(options.write, add => add(text))
   Answer { text: report.mended_summary(mended), is_flawless: true }

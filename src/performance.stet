@@ -1,6 +1,7 @@
 // A dance as it really goes: plays frames of phases, and keeps track of what becomes of each crumb.
 // It knows nothing of the solver, so a live run and a replay can differ only if their phases do.
 import parallel
+import ./comparison { agree_until, have_same_dancers }
 import ./crumb { Crumb }
 import ./dance { Dance }
 import ./device { Phases }
@@ -109,9 +110,6 @@ spec fn are_last_poses(poses: [Pose], flight: Flight) -> Bool {
   }
 }
 
-// Marks are worked out this many frames ahead.
-const run_frames = 32
-
 // Takes note of each frame of the crumb's track, which begins after `played` frames, and adds a
 // pose for it.
 fn Performer.follow(
@@ -128,20 +126,14 @@ fn Performer.follow(
 
   claim @has_flown(flight) and poses.size == track.size - 1 and are_last_poses(poses, flight)
 
-  var marks = [Point.zero(); run_frames]
+  marks = route.marks(played + 1, track.size - 1)
   for n, flown in track[1..] {
     invariant @has_flown(flight.up_to(played + n)) and identical(@crumb, track[n])
     invariant poses.size == n
       and every k, pose in poses { pose.is_that_of(flight.up_to(played + k + 1)) }
-    invariant if n % run_frames != 0 {
-      every k in 0..run_frames {
-        identical(marks[k], route.mark_at(played + n - n % run_frames + k + 1))
-      }
-    }
 
     frame = played + n + 1
-    if n % run_frames == 0 { route.fill_marks(frame, edit marks) }
-    @finish_frame(frame, marks[n % run_frames], flown, proof_only(flight.up_to(frame)))
+    @finish_frame(frame, marks[n], flown, proof_only(flight.up_to(frame)))
     poses.push(Pose { position: @crumb.position, miss: @miss, fate: @fate })
   }
 }
@@ -205,7 +197,7 @@ pub fn Performance.new(take dance: Dance) -> Performance {
 
 // Carries on with a retimed dance, which has had the same marks so far.
 pub fn Performance.switch_to(edit self, take retimed: Dance) {
-  proved require retimed.has_dancers_of(@dance.value)
+  proved require have_same_dancers(retimed, @dance.value)
   require @frames_played < retimed.frames
 
   claim identical(@dance.value, retimed) and @phases == old @phases
@@ -223,7 +215,7 @@ pub fn Performance.switch_to(edit self, take retimed: Dance) {
       }
     }
 
-    if not route.agrees_until(@dance.routes[i], @frames_played) {
+    if not agree_until(route, @dance.routes[i], @frames_played) {
       panic("retiming changed a frame that had been played")
     }
 

@@ -1,6 +1,7 @@
 // Compares a rehearsal with a plain model of README.md's rules, which writes out each try, reads it
 // and flies it from the start.
 import random
+import ./comparison { describes }
 import ./dance { read_dance }
 import ./revision { rewritten }
 
@@ -125,7 +126,7 @@ fn expect_as_model(lines: [Line], within: F64?) {
 
   actual = mend(written, within)
   expect actual.slowings == slowings
-  expect actual.performance.dance.matches(performance.dance.written)
+  expect describes(performance.dance.written, actual.performance.dance.value)
   expect rewritten(actual.performance.dance.value) == performance.dance.written.source.value
   expect actual.performance.performers == performance.performers
 }
@@ -149,7 +150,7 @@ test "passages, new times and blame agree with the model" (
   expect actual.map(found => (found.start, found.end, timing.factor_of(found).value())) == passages
 
   slowed = Dance.retimed(written, timing)
-  expect slowed.matches(Choreography.parse(plain_text(lines, passages)))
+  expect describes(Choreography.parse(plain_text(lines, passages)), slowed)
   expect rewritten(slowed) == plain_text(lines, passages)
 
   starts = passages.map(passage => plain_time(passage.0, passages))

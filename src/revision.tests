@@ -1,4 +1,5 @@
 import ./choreography { Mistake, every_move }
+import ./comparison { describes }
 import ./timing { Factor, Timing }
 
 test "retiming rewrites the times that changed, and no other byte" {
@@ -30,8 +31,8 @@ test "a retimed dance is what its new choreography reads as" (factors: [Factor; 
   for i, passage in passages { timing.slow(passage, factors[i]) }
 
   slowed = Dance.retimed(written, timing)
-  expect slowed.matches(Choreography.parse(rewritten(slowed)))
-  expect slowed.matches(written) == factors.all(factor => factor is :as_written)
+  expect describes(Choreography.parse(rewritten(slowed)), slowed)
+  expect describes(written, slowed) == factors.all(factor => factor is :as_written)
 }
 
 test "leaving dancers out deletes their lines, and no other byte" {

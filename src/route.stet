@@ -48,7 +48,7 @@ pub spec fn Route.cue_at(self, number: Int) -> Int {
   @timing.retimed(@dancer.cues[number])
 }
 
-fn Route.cue(self, number: Size) -> Size {
+pub fn Route.cue(self, number: Size) -> Size {
   require number <= @move_count()
 
   claim result == @cue_at(number)
@@ -57,7 +57,7 @@ fn Route.cue(self, number: Size) -> Size {
 }
 
 // Returns how many cues have come by a frame, including one that's at it.
-fn Route.cues_until(self, frame: Size) -> Size {
+pub fn Route.cues_until(self, frame: Size) -> Size {
   claim 1 <= result <= @move_count() + 1
   claim every number in 0..=@move_count() { (number < result) == (@cue_at(number) <= frame) }
 
@@ -101,42 +101,6 @@ pub spec fn Route.is_paused_at(self, frame: Int) -> Bool {
   }
 }
 
-// Whether a dancer was written with this route's name, lines, moves and times.
-pub fn Route.matches(self, other: Dancer) -> Bool {
-  @dancer.name == other.name
-    and @dancer.lines == other.lines
-    and @dancer.moves == other.moves
-    and @dancer.end == other.end
-    and every number, cue in other.cues { @cue(number) == cue }
-}
-
-// Whether a route with the same moves is sure to have the same marks, up to and including a frame.
-pub fn Route.agrees_until(self, other: Route, frame: Size) -> Bool {
-  proved require identical(@dancer.value, other.dancer.value)
-
-  claim if result {
-    every time in 0..=frame { identical(@mark_at(time), other.mark_at(time)) }
-  }
-
-  number = @cues_until(frame) - 1
-  @timing.agrees_until(other.timing.value, @dancer.cues[number])
-    and @agrees_in_move(other, number, frame)
-}
-
-// A move that starts at the same time in both routes may have another length, so long as that
-// hasn't shown by this frame. The wait after the last move counts as one more.
-fn Route.agrees_in_move(self, other: Route, number: Size, frame: Size) -> Bool {
-  require number <= @move_count(), other.move_count() == @move_count()
-
-  if number == @move_count() or @cue(number + 1) == other.cue(number + 1) { return true }
-  if other.cue(number + 1) <= frame { return false }
-  if @dancer.moves[number].kind is :hold { return true }
-
-  // A move has made no progress as it starts, but the prover doesn't know that 0 / n is always 0.
-  @cue(number) == frame
-    and (0.0 / F64(@length_of(number))).bits() == (0.0 / F64(other.length_of(number))).bits()
-}
-
 // A frame's mark comes from the move that the frame falls in.
 pub spec fn Route.mark_at(self, frame: Int) -> Point {
   opaque
@@ -173,18 +137,19 @@ fn Route.move_covering(self, frame: Size) -> Size {
   @cues_until(frame) - 1
 }
 
-// Gives the same marks as `mark` does for `first` and the frames after it, in less time.
-pub fn Route.fill_marks(self, first: Size, edit marks: [Point]) {
-  claim every i, mark in marks { identical(mark, @mark_at(first + i)) }
+// Returns the same marks as `mark` does for `first` and the frames after it, in less time.
+pub fn Route.marks(self, first: Size, count: Size) -> List<Point> {
+  claim result.size == count and every i, mark in result { identical(mark, @mark_at(first + i)) }
 
+  var marks = List.filled(count, @dancer.end)
   var done: Size = 0
-  while done < marks.size and first + done < @frames {
+  while done < count and first + done < @frames {
     number = @move_covering(first + done)
     (elapsed, length) = (first + done - @cue(number), @length_of(number))
-    end = min(marks.size, done + length - elapsed)
+    end = min(count, done + length - elapsed)
     @dancer.moves[number].fill_marks(elapsed, length, edit marks[done..end])
     done = end
   }
 
-  marks[done..].fill(@dancer.end)
+  marks
 }

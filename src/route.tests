@@ -2,7 +2,6 @@ import random
 import vectors { vec3 }
 import ./dancer { dancer_at }
 import ./move { MoveKind, circle }
-import ./timing { Factor, Passage }
 
 fn is_at(mark: Point, x: F64, y: F64, z: F64) -> Bool { (mark - vec3(x, y, z)).length() < 1e-9 }
 
@@ -39,26 +38,5 @@ test "a run of marks is exactly those of each frame" (seed: u64, first: u8, coun
   }
 
   route = Route(Frozen.of(dancer))
-  var marks = List.filled(count, vec3(0.0, 0.0, 0.0))
-  route.fill_marks(first, edit marks)
-  expect marks == List.filled_by(count, i => route.mark(first + i))
-}
-
-// A hold and then a dash. The hold is slowed as if another dancer were moving meanwhile.
-fn paced(wait: Factor, dash: Factor) -> Route {
-  var dancer = dancer_at(vec3(0.0, 0.0, 0.0)), timing = Timing()
-  dancer.add(:hold, 10, line: 2)
-  dancer.add(:dash(vec3(20.0, 0.0, 0.0)), 5, line: 2)
-  timing.slow(Passage { start: 0, end: 10 }, wait)
-  timing.slow(Passage { start: 10, end: 15 }, dash)
-  Route.retimed(Frozen.of(dancer), Frozen.of(timing)) else panic("too long")
-}
-
-test "two pacings of a route agree until a change could show" {
-  frame = each(0..40)
-  plain = paced(:as_written, :as_written)
-  expect plain.agrees_until(plain, frame)
-  expect plain.agrees_until(paced(:as_written, :half_more), frame) == (frame <= 10)
-  expect plain.agrees_until(paced(:twofold, :as_written), frame) == (frame < 10)
-  expect paced(:twofold, :as_written).agrees_until(plain, frame) == (frame < 10)
+  expect route.marks(first, count) == List.filled_by(count, i => route.mark(first + i))
 }

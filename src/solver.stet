@@ -173,15 +173,12 @@ pub fn Solver.solve_batch(
 
   frames.clear()
   frames.reserve(count)
-  var runs = List.filled(dance.routes.size, [Point.zero(); run_frames])
+  runs = dance.routes.map(route => route.marks(solved + 1, count))
   var marks = List.filled(dance.routes.size, Point.zero())
   for n in 0..count {
     invariant frames.size == n and @last_phases == (frames.last() else old @last_phases)
 
-    for i, edit run in runs {
-      if n % run_frames == 0 { dance.routes[i].fill_marks(solved + n + 1, edit run) }
-      marks[i] = run[n % run_frames]
-    }
+    for i, run in runs { marks[i] = run[n] }
 
     // The iteration needn't settle, so running it on still marks can shake their crumbs out.
     frames.push(
@@ -211,9 +208,6 @@ pub proof fn pauses_join(dance: Dance, first: [Phases], second: [Phases]) {
 
   claim repeat_in_pauses(first + second, dance, 0, none)
 }
-
-// Marks are worked out this many frames ahead.
-const run_frames = 32
 
 // This many rows of transducers are summed over all the traps while they stay in registers.
 const block = 4
