@@ -2,12 +2,11 @@
 import cli
 import file_details { metadata, resolve_link }
 import io
-import parallel
 import system
 import ./choreography { Choreography, Mistake }
 import ./comparison { describes }
 import ./dance { Dance }
-import ./device { Phases }
+import ./lookahead { Lookahead }
 import ./performance { Performance }
 import ./recording { Damage, Reader, Writer }
 import ./rehearsal { Unmendable }
@@ -121,69 +120,32 @@ fn play_live(
   }
 
   // What's handed on to be played is what's saved: the same phases, once each.
-  claim before play_and_solve(_, played, _, _, _, _) {
-    last Writer.add_frames(_, saved, _) returned _ and saved == played
+  claim before Lookahead.play(playing, _, _) {
+    last Writer.add_frames(_, saved, _) returned _ and saved == playing.frames
   }
 
-  claim if succeeds { play_and_solve.calls.size == Writer.add_frames.calls.size }
+  claim if succeeds { Lookahead.play.calls.size == Writer.add_frames.calls.size }
 
-  var solver = Solver(performance.performers.size)
-  var writer = Writer.begin(performance.dance.written, save)
-  var frames = List<Phases>(), next_frames = List<Phases>(), rows = List<u8>()
-  solver.solve_batch(performance.dance.value, 0, performance.batch_after(0), edit frames)
+  var writer = Writer.begin(performance.dance.written, save), rows = List<u8>()
+  var ahead = Lookahead(performance, Solver(performance.performers.size))
   while performance.is_dancing() {
     invariant writer.has_written(performance.dance.written.source, performance.phases)
     invariant repeat_in_pauses(performance.phases, performance.dance.value, 0, none)
     invariant repeat_in_pauses(
-      frames,
+      ahead.frames,
       performance.dance.value,
       performance.frames_played,
       performance.phases.last(),
     )
-    invariant frames.is_empty() or solver.last_phases == frames.last()
 
-    proof pauses_join(performance.dance.value, performance.phases, frames)
-    writer.add_frames(frames, save)
-    play_and_solve(edit performance, frames, is_traced, edit rows, edit solver, edit next_frames)
+    proof pauses_join(performance.dance.value, performance.phases, ahead.frames)
+    writer.add_frames(ahead.frames, save)
+    ahead.play(edit performance, played => if is_traced { report.trace_rows(played, edit rows) })
     add_trace(rows)
-    swap(edit frames, edit next_frames)
   }
 
   play_out(edit performance, is_traced, edit rows, add_trace)
   writer.finish(save)
-}
-
-// Solves the next batch on one core, while the others play this one.
-fn play_and_solve(
-  edit performance: Performance,
-  frames: [Phases],
-  is_traced: Bool,
-  edit rows: List<u8>,
-  edit solver: Solver,
-  edit next_frames: List<Phases>,
-) {
-  claim performance.frames_played == old performance.frames_played + frames.size
-  claim performance.phases == old performance.phases + frames
-  claim identical(performance.dance, old performance.dance)
-  claim next_frames.is_empty() or solver.last_phases == next_frames.last()
-  claim repeat_in_pauses(
-    next_frames,
-    performance.dance.value,
-    performance.frames_played,
-    old solver.last_phases,
-  )
-
-  (choreography, solved) = (performance.dance, performance.frames_played + frames.size)
-  count = performance.batch_after(solved)
-
-  // The solver has to come second, since only the first function can share out duets.
-  _ = parallel.both_complete(
-    () => {
-      performance.play(frames)
-      if is_traced { report.trace_rows(performance, edit rows) }
-    },
-    () => solver.solve_batch(choreography.value, solved, count, edit next_frames),
-  )
 }
 
 fn replay(file: cli.File, options: ReplayOptions) -> Performance {

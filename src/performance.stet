@@ -141,7 +141,7 @@ fn Performer.follow(
 // A batch has about this many poses. That's a millisecond or two of work, which is enough to make
 // up for waking the other cores, and it keeps the buffers small.
 const batch_poses = 2048
-const max_batch_frames = 256
+pub const max_batch_frames = 256
 
 // A trap can stop dead, but its crumb can't. So after the dance, the array lingers on its last
 // frame for this many more.

@@ -1,8 +1,7 @@
 // Slows a dance, a passage at a time, until nobody slips. README.md gives the rules.
-import parallel
 import ./choreography { Choreography }
 import ./dance { Dance }
-import ./device { Phases }
+import ./lookahead { Lookahead }
 import ./performance { Performance }
 import ./slip { Slip }
 import ./solver { Solver }
@@ -35,7 +34,7 @@ pub fn mend(written: Choreography, within: F64?) -> Mended {
 
   passages = written.passages()
   var timing = Timing(), first_slips = List<Slip>()  // one for each slowed passage
-  var checkpoint = Stage {
+  var checkpoint = Checkpoint {
     performance: Performance(Dance.retimed(written, timing)),
     solver: Solver(written.dancers.size),
   }
@@ -44,16 +43,16 @@ pub fn mend(written: Choreography, within: F64?) -> Mended {
     invariant checkpoint.performance.dance.value.is_retiming_of(written, timing)
 
     // A try never resumes from after a slip.
-    invariant checkpoint.is_steady(within)
+    invariant is_steady(checkpoint.performance, within)
 
-    var stage = copy checkpoint
-    some(slip) = stage.fly_until_slip(passages, timing, within, edit checkpoint) else {
+    var performance = copy checkpoint.performance
+    some(slip) = fly_until_slip(edit performance, passages, timing, within, edit checkpoint) else {
       slowings = List.filled_by(first_slips.size, number => {
         slowed = timing.slowed[number]
         Slowing { passage: slowed.passage, factor: slowed.factor, slip: first_slips[number] }
       })
 
-      return Mended { performance: stage.performance, slowings, timing: proof_only(timing) }
+      return Mended { performance, slowings, timing: proof_only(timing) }
     }
 
     blamed = timing.passage_before(passages, slip.frame)
@@ -65,65 +64,56 @@ pub fn mend(written: Choreography, within: F64?) -> Mended {
   }
 }
 
-// A performance, and a solver that has solved just the frames that it has played.
-data Stage { performance: Performance, solver: Solver }
+// A place that a try can resume from. The solver has solved just the frames that have been played.
+data Checkpoint { performance: Performance, solver: Solver }
 
-spec fn Stage.is_steady(self, within: F64?) -> Bool {
-  @performance.is_steady_for(@performance.frames_played, within)
+spec fn is_steady(performance: Performance, within: F64?) -> Bool {
+  performance.is_steady_for(performance.frames_played, within)
 }
 
-// Each try wastes a batch or two, so they're shorter than in a live run.
-const max_batch_frames = 32
+// Each try wastes a batch or two, so its batches are shorter than a live run's.
+const try_batch_frames = 32
 
-// Moves the checkpoint along, to the batch in which the latest passage started.
-fn Stage.fly_until_slip(
-  edit self,
+// Flies one try, whose performance begins as the checkpoint's. It moves the checkpoint along, to
+// the start of the batch in which the latest passage started.
+fn fly_until_slip(
+  edit performance: Performance,
   passages: [Passage],
   timing: Timing,
   within: F64?,
-  edit checkpoint: Stage,
+  edit checkpoint: Checkpoint,
 ) -> Slip? {
-  proved require identical(checkpoint.performance.dance, @performance.dance)
-  proved require @is_steady(within), checkpoint.is_steady(within)
+  proved require identical(checkpoint.performance, performance), is_steady(performance, within)
 
-  claim identical(@performance.dance, old @performance.dance)
-  claim identical(checkpoint.performance.dance, @performance.dance)
-  claim checkpoint.is_steady(within)
-  claim if result is none { @performance.can_be_judged() and @is_steady(within) }
+  claim identical(performance.dance, old performance.dance)
+  claim identical(checkpoint.performance.dance, performance.dance)
+  claim is_steady(checkpoint.performance, within)
+  claim if result is none {
+    performance.can_be_judged() and is_steady(performance, within)
+  }
 
-  choreography = copy @performance.dance
-  var ahead = copy @solver, frames = List<Phases>(), next_frames = List<Phases>()
-  resumed = @performance.frames_played
-  ahead.solve_batch(choreography.value, resumed, @batch_after(resumed), edit frames)
-  while @performance.is_dancing() {
-    (played, solved) = (@performance.frames_played, @performance.frames_played + frames.size)
-    before = Stage { performance: @performance, solver: replace(edit @solver, ahead) }
+  var ahead = Lookahead(performance, checkpoint.solver, try_batch_frames)
+  var batch_start = copy checkpoint
+  while performance.is_dancing() {
+    // Playing this batch solves the next, so a checkpoint at its end needs the solver as it is now.
+    solver_at_end = copy ahead.solver
+    played = performance.frames_played
+    ahead.play(edit performance, _ => {})
 
-    // As in a live run, the solver works a batch ahead, and has to come second.
-    count = @batch_after(solved)
-    _ = parallel.both_complete(
-      () => @performance.play(frames),
-      () => ahead.solve_batch(choreography.value, solved, count, edit next_frames),
-    )
-
-    found = slip.find(@performance, within)
-    reached = found?.frame else solved
+    found = slip.find(performance, within)
+    reached = found?.frame else performance.frames_played
     if timing.passage_before(passages, reached) != timing.passage_before(passages, played) {
-      checkpoint = before
+      checkpoint = batch_start
     }
 
     if found is not none { return found }
-    swap(edit frames, edit next_frames)
+    batch_start = Checkpoint { performance, solver: solver_at_end }
   }
 
-  while not @performance.is_over() {
-    @performance.linger()
-    if slip.find(@performance, within) is some(found) { return found }
+  while not performance.is_over() {
+    performance.linger()
+    if slip.find(performance, within) is some(found) { return found }
   }
 
   none
-}
-
-fn Stage.batch_after(self, played: Size) -> Size {
-  min(@performance.batch_after(played), max_batch_frames)
 }

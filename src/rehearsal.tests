@@ -3,6 +3,7 @@
 import random
 import ./comparison { describes }
 import ./dance { read_dance }
+import ./device { Phases }
 import ./revision { rewritten }
 
 // A line of choreography, without its time.
@@ -98,7 +99,7 @@ fn random_lines(seed: u64, max_cast: Int = 2) -> List<Line> {
     var time: Size = 0
     for _ in 0..2 + rng.below(4) {
       (words, longest): (Text, Int) = match rng.below(4) {
-        0 => ("hold", 4 * max_batch_frames)
+        0 => ("hold", 4 * try_batch_frames)
         1 => ("glide to {rng.below(8)} {y} {rng.below(5)} in", 20)
         2 => ("dash to {rng.below(8)} {y} {rng.below(5)} in", 30)
         else => ("circle {rng.below(15)} around 0 0 in", 20)
@@ -168,7 +169,7 @@ test "a rehearsal agrees with the model to the last bit" {
 
 test "a rehearsal agrees with the model when passages start at or beside the end of a batch" {
   set_time_limit(120s)
-  cue = max_batch_frames + each(-11, -10, -1, 0, 1)
+  cue = try_batch_frames + each(-11, -10, -1, 0, 1)
   lines = [
     Line { words: "dancer A at 0 0 0", start: 0, end: 0 },
     Line { words: "circle 5 around 20 0 in", start: 0, end: cue },
