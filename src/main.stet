@@ -1,12 +1,13 @@
 // The command line. README.md describes it.
 import cli
-import file_details { metadata, resolve_link }
 import io
 import system
 import ./choreography { Choreography, Mistake }
 import ./comparison { describes }
 import ./dance { Dance }
+import ./failure { Failure }
 import ./lookahead { Lookahead }
+import ./output { is_stream, refuse_overlap, refuse_shared_output, takes_stdout, with_output }
 import ./performance { Performance }
 import ./recording { Damage, Reader, Writer }
 import ./rehearsal { Unmendable }
@@ -49,17 +50,14 @@ RehearseOptions is cli.Cli { write as "--write FILE", within as "--within MM" }
 // What a run prints, and whether every crumb held.
 data Answer { text: Text, is_flawless: Bool }
 
-// The reasons that a run can end without a report. Each holds the message for the user.
-type Failure = bad_input(Text) | lost_output(Text)
-
 fn perform(file: cli.File, options: PerformOptions) -> Performance {
   claim if succeeds {
     result.dance.value.is_as_written() and result.can_be_judged()
   }
 
-  refuse_overlap(file, options.save, io.is_same_file)
-  refuse_overlap(file, options.trace, io.is_same_file)
-  if options.save is some(saved) { refuse_overlap(saved, options.trace, is_same_output) }
+  refuse_overlap(file, options.save)
+  refuse_overlap(file, options.trace)
+  refuse_shared_output(options.save, options.trace)
 
   var choreography = read_choreography(file)
   if options.only is some(names) { choreography = keep_only(names.text(), choreography, file) }
@@ -156,7 +154,7 @@ fn replay(file: cli.File, options: ReplayOptions) -> Performance {
     options.trace is none or is_stream returned false or Reader.finish returned _
   }
 
-  refuse_overlap(file, options.trace, io.is_same_file)
+  refuse_overlap(file, options.trace)
 
   is_streamed = options.trace is some(trace) and is_stream(trace.path())
   var finished: Performance? = none
@@ -308,7 +306,7 @@ pub proof fn replay_is_the_same(live: Performance, again: Performance) {
 fn rehearse(file: cli.File, options: RehearseOptions) -> Answer {
   claim before io.save_or_print(_, _) { rehearsal.mend returned _ }
 
-  refuse_overlap(file, options.write, io.is_same_file)
+  refuse_overlap(file, options.write)
 
   written = read_choreography(file)
   mended = rehearsal.mend(written, options.within) catch e {
@@ -342,60 +340,6 @@ fn with_trace(file: cli.File?, play: fn(fn([u8]) fails Failure) fails Failure) {
       add(rows) catch e { fail Failure.lost_output(e.unquoted()) }
     })
   })
-}
-
-// Saves what `fill` adds, all or nothing. If there's no file, it's thrown away.
-fn with_output<E>(file: cli.File?, fill: fn(fn([u8]) fails io.Error) fails E | io.Error) {
-  {
-    some(named) = file else return fill(_ => {})
-    io.save_or_print(named.path(), fill)
-  } catch io.Error(e) {
-    fail Failure.lost_output(e.unquoted())
-  }
-}
-
-// Keeps an output from replacing another of the command's files.
-fn refuse_overlap(
-  other: cli.File,
-  output: cli.File?,
-  is_same: fn(Path, Path) -> Bool fails io.Error,
-) {
-  some(written) = output else return
-  overlaps = is_same(written.path(), other.path()) catch e { fail Failure.bad_input(e.unquoted()) }
-
-  if overlaps {
-    fail Failure.bad_input("{written.text()} would overwrite {other.text()}")
-  }
-}
-
-// Outputs that don't exist yet can only be compared by their paths. A save follows a link even if
-// there's nothing at its end.
-fn is_same_output(first: Path, second: Path) -> Bool {
-  if io.stat(first) is not none or io.stat(second) is not none {
-    return io.is_same_file(first, second)
-  }
-
-  io.is_within(resolve_link(first), resolve_link(second))
-}
-
-// Whether what's written to an output can't be taken back, as it can from a file that's saved
-// whole. A descriptor, such as /dev/stdout, is a stream even if it leads to a file.
-fn is_stream(output: Path) -> Bool {
-  // These go by their names, whether or not there's anything there.
-  name = output.display()
-  if name.starts_with("/dev/") and not name.starts_with("/dev/shm/") { return name != "/dev/null" }
-
-  // A link to a descriptor can't be resolved. Any other failure is reported by the write.
-  found = metadata(resolve_link(output), follow: false) catch _ { return true }
-  found is some(existing) and existing.kind != :file
-}
-
-// Whether this output goes to the same file or pipe as standard output. A terminal or /dev/null
-// can take both.
-fn takes_stdout(output: cli.File?) -> Bool {
-  some(file) = output else return false
-  stat = io.stat(file.path()) else return false
-  stat.kind != :char_device and io.is_same_file(file.path(), "/dev/stdout")
 }
 
 fn judge(performance: Performance) -> Answer {
