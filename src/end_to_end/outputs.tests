@@ -115,6 +115,9 @@ test "whatever fails, a recording is the old one or the new one" with scenarios 
   })
 }
 
+// Every run has to fly a crumb for a second, so the gate only tries 9 of this simulation's 28
+// single faults. src/output.tests leaves out the flight and the report, and tries all of its own.
+// For the rest, run `stet test src/end_to_end/outputs.tests --for 2m --only "a written dance"`.
 test "whatever fails, a written dance is the old one or the new one" with scenarios {
   set_time_limit(120s)
   with_tool(() => {
