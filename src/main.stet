@@ -13,7 +13,8 @@ import ./recording { Damage, Reader, Writer }
 import ./rehearsal { Unmendable }
 import ./report
 import ./revision { BadName }
-import ./solver { Solver, repeat_in_pauses, pauses_join }
+import ./solver { Solver, pauses_join, repeat_in_pauses }
+import ./trace { Trace, with_trace }
 
 // Flies crumbs in a simulated ultrasound array, and reports any that fall.
 type Command =
@@ -63,11 +64,9 @@ fn perform(file: cli.File, options: PerformOptions) -> Performance {
   if options.only is some(names) { choreography = keep_only(names.text(), choreography, file) }
 
   var performance = Performance(Dance(choreography))
-  with_trace(options.trace, add_trace => {
-    add_trace(report.trace_header)
-    with_output(options.save, save => {
-      _ = play_live(edit performance, options.trace is not none, save, add_trace)
-    })
+  with_trace(options.trace, (edit trace, write) => {
+    trace.flush(write)  // A stream gets the header even if the recording can't be opened.
+    with_output(options.save, save => { _ = play_live(edit performance, save, edit trace, write) })
   })
 
   if not performance.is_over() { panic("with_output didn't run the dance") }
@@ -98,9 +97,9 @@ fn bad_choreography(file: cli.File, mistake: Mistake) -> Failure {
 // For proofs, this returns all that was saved.
 fn play_live(
   edit performance: Performance,
-  is_traced: Bool,
   save: fn([u8]) fails io.Error,
-  add_trace: fn([u8]) fails Failure,
+  edit trace: Trace,
+  write_trace: fn([u8]) fails Failure,
 ) -> ProofOnly<List<u8>> {
   require performance.frames_played == 0
 
@@ -124,7 +123,7 @@ fn play_live(
 
   claim if succeeds { Lookahead.play.calls.size == Writer.add_frames.calls.size }
 
-  var writer = Writer.begin(performance.dance.written, save), rows = List<u8>()
+  var writer = Writer.begin(performance.dance.written, save)
   var ahead = Lookahead(performance, Solver(performance.performers.size))
   while performance.is_dancing() {
     invariant writer.has_written(performance.dance.written.source, performance.phases)
@@ -138,11 +137,11 @@ fn play_live(
 
     proof pauses_join(performance.dance.value, performance.phases, ahead.frames)
     writer.add_frames(ahead.frames, save)
-    ahead.play(edit performance, played => if is_traced { report.trace_rows(played, edit rows) })
-    add_trace(rows)
+    ahead.play(edit performance, played => trace.add_batch(played))
+    trace.flush(write_trace)
   }
 
-  play_out(edit performance, is_traced, edit rows, add_trace)
+  performance.finish(played => trace.write_batch(played, write_trace))
   writer.finish(save)
 }
 
@@ -150,21 +149,21 @@ fn replay(file: cli.File, options: ReplayOptions) -> Performance {
   claim if succeeds { result.can_be_judged() }
 
   // No row is made for a stream until the whole recording has been accepted.
-  claim before report.trace_rows(_, _) {
+  claim before Trace.add_batch(_, _) {
     options.trace is none or is_stream returned false or Reader.finish returned _
   }
 
   refuse_overlap(file, options.trace)
 
-  is_streamed = options.trace is some(trace) and is_stream(trace.path())
+  is_streamed = options.trace is some(place) and is_stream(place.path())
   var finished: Performance? = none
-  with_trace(options.trace, add_trace => {
+  with_trace(options.trace, (edit trace, write) => {
     finished = {
       input = io.reader(file.path())
       if is_streamed {
-        check_and_play(input, add_trace)
+        check_and_play(input, played => trace.write_batch(played, write))
       } else {
-        play_saved(input, options.trace is not none, add_trace)
+        play_saved(input, played => trace.write_batch(played, write))
       }
     } catch e {
       fail match e {
@@ -179,11 +178,7 @@ fn replay(file: cli.File, options: ReplayOptions) -> Performance {
 }
 
 // Plays each batch as it's read. So the trace has to be thrown away if this fails.
-fn play_saved(
-  take input: io.Reader,
-  is_traced: Bool,
-  add_trace: fn([u8]) fails Failure,
-) -> Performance {
+fn play_saved(take input: io.Reader, then: fn(Performance) fails Failure) -> Performance {
   proved require recording.is_unread(input)
 
   // It only succeeds if the file is the recording of just the dance that it played.
@@ -205,9 +200,8 @@ fn play_saved(
   claim if succeeds { Performance.play.calls.size == Reader.next_frames.calls.size }
   claim if succeeds { Reader.finish returned _ }
 
-  add_trace(report.trace_header)
   var (reader, choreography) = Reader.begin(input)
-  var performance = Performance(Dance(choreography)), rows = List<u8>()
+  var performance = Performance(Dance(choreography))
   while performance.is_dancing() {
     invariant reader.has_read(performance.dance.written.source, performance.phases)
     invariant every contents: List<u8> {
@@ -215,20 +209,17 @@ fn play_saved(
     }
 
     performance.play(reader.next_frames(performance.batch_after(performance.frames_played)))
-    if is_traced {
-      report.trace_rows(performance, edit rows)
-      add_trace(rows)
-    }
+    then(performance)
   }
 
   reader.finish()
-  play_out(edit performance, is_traced, edit rows, add_trace)
+  performance.finish(then)
   performance
 }
 
 // Adds nothing to the trace until the whole recording is known to be good. It's kept in memory,
 // since a pipe can't be read twice, and a file could change between two readings.
-fn check_and_play(take input: io.Reader, add_trace: fn([u8]) fails Failure) -> Performance {
+fn check_and_play(take input: io.Reader, then: fn(Performance) fails Failure) -> Performance {
   proved require recording.is_unread(input)
 
   // As with `play_saved`, it only succeeds if the file is the recording of just what it played.
@@ -246,41 +237,17 @@ fn check_and_play(take input: io.Reader, add_trace: fn([u8]) fails Failure) -> P
   frames = reader.next_frames(choreography.frames)
   reader.finish()
 
-  add_trace(report.trace_header)
-  var performance = Performance(Dance(choreography)), rows = List<u8>()
+  var performance = Performance(Dance(choreography))
   while performance.is_dancing() {
     invariant performance.phases == frames[..performance.frames_played]
 
     played = performance.frames_played
     performance.play(frames[played..played + performance.batch_after(played)])
-    report.trace_rows(performance, edit rows)
-    add_trace(rows)
+    then(performance)
   }
 
-  play_out(edit performance, true, edit rows, add_trace)
+  performance.finish(then)
   performance
-}
-
-// Flies and traces the second that follows the dance.
-fn play_out(
-  edit performance: Performance,
-  is_traced: Bool,
-  edit rows: List<u8>,
-  add_trace: fn([u8]) fails Failure,
-) {
-  require not performance.is_dancing()
-
-  claim if succeeds { performance.can_be_judged() }
-  claim identical(performance.dance, old performance.dance)
-  claim performance.dance_phases() == (old performance).dance_phases()
-
-  while not performance.is_over() {
-    performance.linger()
-    if is_traced {
-      report.trace_rows(performance, edit rows)
-      add_trace(rows)
-    }
-  }
 }
 
 // A replay of a live run's recording leaves every crumb just as that run did. Apart from the
@@ -327,19 +294,6 @@ fn rehearse(file: cli.File, options: RehearseOptions) -> Answer {
 
   with_output(options.write, add => add(text))
   Answer { text: report.mended_summary(mended), is_flawless: true }
-}
-
-// Gives `play` a function that adds rows to the trace, if there is one.
-fn with_trace(file: cli.File?, play: fn(fn([u8]) fails Failure) fails Failure) {
-  if file is none {
-    return play(_ => {})
-  }
-
-  with_output(file, add => {
-    play(rows => {
-      add(rows) catch e { fail Failure.lost_output(e.unquoted()) }
-    })
-  })
 }
 
 fn judge(performance: Performance) -> Answer {

@@ -288,6 +288,19 @@ pub fn Performance.linger(edit self) {
   @send(List.filled(count, last))
 }
 
+// Plays the rest of the second that follows the dance, and calls `then` after each batch.
+pub fn Performance.finish<E>(edit self, then: fn(Performance) fails E) {
+  require not @is_dancing()
+
+  claim if succeeds { @can_be_judged() }
+  claim identical(@dance, old @dance) and @dance_phases() == (old self).dance_phases()
+
+  while not @is_over() {
+    @linger()
+    then(self)
+  }
+}
+
 fn Performance.send(edit self, frames: [Phases]) {
   require 1 <= frames.size <= @dance.frames + linger_frames - @frames_played
   proved require if @frames_played + frames.size > @dance.frames {

@@ -58,7 +58,7 @@ spec fn landing(time: Int) -> [u8] { " and hit the floor at " + seconds_of(time)
 
 spec fn seconds_of(frames: Int) -> [u8] { (F64(frames) / 1000.0).to_fixed(3).bytes }
 
-table verdict(fate: Fate) -> Str {
+pub table verdict(fate: Fate) -> Str {
   :held       => "held"
   :strayed(_) => "strayed"
   :fell(_, _) => "fell"
@@ -100,59 +100,4 @@ fn slip_details(slip: Slip, written: Choreography) -> Text {
   "{slipped}, {neighbor.printed_distance()} mm from {written.dancers[neighbor.dancer].name}"
 }
 
-pub const trace_header = "seconds,dancer,x,y,z,miss,state\n"
-
-// Replaces `rows` with a line of CSV for each crumb in each frame of the latest batch. No name
-// needs quoting.
-pub simd fn trace_rows(performance: Performance, edit rows: List<u8>) {
-  rows.clear()
-  labels = performance.dance.routes.map(route => ",{route.dancer.name}")
-  for frame in 0..performance.latest_frames {
-    time = seconds(performance.frames_played - performance.latest_frames + frame + 1)
-    for i, label in labels {
-      pose = performance.pose(i, frame)
-      rows.extend(time)
-      rows.extend(label)
-      for length in [pose.position.x, pose.position.y, pose.position.z, pose.miss] {
-        add_length(edit rows, length)
-      }
-
-      rows.push(',')
-      rows.extend(verdict(pose.fate))
-      rows.push('\n')
-    }
-  }
-}
-
-// Adds a comma and `length.to_fixed(4)`, several times faster than calling that.
-inline fn add_length(edit rows: List<u8>, length: F64) {
-  // The product is rounded, but never across a half. So only one that lands on a half is in doubt.
-  scaled = length.abs() * 10_000.0
-  nearest = scaled.round_half_even()
-  if (scaled - nearest).abs() < 0.5 and nearest.to_int(0, 99_999_999) is some(number) {
-    digits = eight_digits(u64(number))
-    leading_zeros = (digits | (1 << 24)).trailing_zeros() / 8
-    ascii = digits | 0x3030_3030_3030_3030
-    rows.put_le16(0x2d2c)  // ",-"
-    rows.truncate(rows.size - Int(length >= 0.0))
-    rows.put_le64(((ascii & 0xffff_ffff) | (u64('.') << 32)) >> (8 * leading_zeros))
-    rows.truncate(rows.size - 3 - leading_zeros)
-    rows.put_le32(u32(ascii >> 32))
-  } else {
-    rows.extend(",{length.to_fixed(4)}")
-  }
-}
-
-// Returns a byte for each decimal digit, with the first in the lowest. It splits the number in two,
-// and then splits all the parts at once, twice. The products stand for dividing by 100 and by 10.
-inline fn eight_digits(number: u64) -> u64 {
-  require number < 100_000_000
-
-  fours = (number / 10_000) | ((number % 10_000) << 32)
-  hundreds = ((fours * 5243) >> 19) & 0x7f_0000_007f
-  twos = hundreds | ((fours - hundreds * 100) << 16)
-  tens = ((twos * 103) >> 10) & 0x000f_000f_000f_000f
-  tens | ((twos - tens * 10) << 8)
-}
-
-fn seconds(frames: Size) -> Text { (F64(frames) / F64(device.frames_per_second)).to_fixed(3) }
+pub fn seconds(frames: Size) -> Text { (F64(frames) / F64(device.frames_per_second)).to_fixed(3) }

@@ -25,10 +25,10 @@ test "every group of four digits is right, on both sides of the point" {
 
 test "a trace has the latest batch's rows, frame by frame" {
   var performance = Performance(read_dance("dancer Zoë at 0 -5 0\nhold 9ms\ndancer B at 30 0 -100"))
-  var rows = List<u8>(), expected = ""
+  var trace = Trace(true), rows = List<u8>(), expected = ""
   for count in [4, 3] {
     performance.play(List<Phases>.filled(count, [7; 512]))
-    trace_rows(performance, edit rows)
+    trace.write_batch(performance, bytes => rows = bytes)
   }
 
   for frame in 0..3 {
