@@ -13,7 +13,8 @@ pub type Dance {
 
 // Returns the dance at its written times.
 pub fn Dance.new(written: Choreography) -> Dance {
-  claim identical(result.written, written)
+  claim identical(result.written, written) and result.frames == written.frames
+  claim result.is_retiming_of(written, Timing())
 
   routes = written.dancers.map(dancer => Route(dancer))
   Dance { written, routes, frames: written.frames }
