@@ -26,10 +26,6 @@ None.
 
 ## Other rules
 Crumbs:
-- The report keeps two words apart: a crumb that reached the floor *fell*, and one that left its trap
-  but is still in the air a second after the dance *strayed*, even if it's still dropping.
-- A crumb that leaves its trap and later finds its way back has still strayed. The time that's
-  reported is when it first left.
 - A fallen crumb stays where it landed, and its trap dances on without it.
 - Crumbs don't bounce, touch each other or disturb the sound. A mesh at z = 110 stops one that's
   thrown upward, and the floor goes on beyond the boards.
